@@ -1,0 +1,152 @@
+// Says where words begin and end, in sentences and inside identifiers.
+//
+// An edge is a position that isn't inside a word. The text between two edges is a piece: a word, a
+// number, or one other character.
+
+import unicode
+
+// A mark, such as an accent, belongs to the character before it. An invisible character, such as a
+// soft hyphen, neither makes an edge nor hides one.
+pub type Kind = upper | lower | caseless | digit | mark | invisible | other
+
+const zero_width_space: Char = '\u{200b}'
+
+pub fn kind_of(c: Char) -> Kind {
+  match c {
+    'a'..='z' => :lower
+    'A'..='Z' => :upper
+    '0'..='9' => :digit
+    '\u{0}'..='\u{7f}' => :other
+    else => match unicode.category(c) {
+      :uppercase_letter | :titlecase_letter => :upper
+      :lowercase_letter => :lower
+      // Latin words have some of these in them, as "Hawaiʻi" does.
+      :modifier_letter => if c < '\u{300}' { :lower } else { :caseless }
+      :other_letter => :caseless
+      :decimal_number => :digit
+      :nonspacing_mark | :spacing_mark | :enclosing_mark => :mark
+      :format if c != zero_width_space => :invisible
+      else => :other
+    }
+  }
+}
+
+pub fn first_char(text: Str) -> Char? {
+  var rest = text
+  rest.next_char()
+}
+
+pub fn last_char(text: Str) -> Char? {
+  var rest = text
+  rest.next_back()
+}
+
+// Removes the first character that's neither a mark nor invisible, and returns its kind.
+fn next_kind(edit text: Str) -> Kind {
+  while text.next_char() is some(c) {
+    kind = kind_of(c)
+    if kind is not :mark | :invisible { return kind }
+  }
+
+  :other
+}
+
+pub fn first_kind(text: Str) -> Kind {
+  var rest = text
+  next_kind(edit rest)
+}
+
+pub fn last_kind(text: Str) -> Kind {
+  var rest = text
+  while rest.next_back() is some(c) {
+    kind = kind_of(c)
+    if kind is not :mark | :invisible { return kind }
+  }
+
+  :other
+}
+
+pub fn is_apostrophe(c: Char) -> Bool { c is '\'' | '’' }
+
+pub fn is_edge(text: Str, at: Size) -> Bool {
+  if not text.is_boundary(at) { return false }
+  before = text[..at]
+  after = text[at..]
+  previous = last_char(before) else return true
+  next = first_char(after) else return true
+
+  if kind_of(next) is :mark { return false }
+  if kind_of(previous) is :invisible and kind_of(next) is :invisible { return false }
+  if is_apostrophe(next) { return not is_one_word(before, after[next.utf8_size()..]) }
+  if is_apostrophe(previous) {
+    stem = before[..at - previous.utf8_size()]
+    return not is_one_word(stem, after) and not is_contraction(stem, after)
+  }
+
+  match (last_kind(before), first_kind(after)) {
+    (:lower, :lower) | (:upper, :lower) | (:caseless, :caseless) | (:digit, :digit) => false
+    (:upper, :upper) => starts_word_after_acronym(after)
+    else => true
+  }
+}
+
+// Returns the first edge after `start`.
+pub fn piece_end(text: Str, start: Size) -> Size {
+  require start < text.size
+
+  for at in start + 1..text.size {
+    if is_edge(text, at) { return at }
+  }
+
+  text.size
+}
+
+// In "HTTPServer" the last capital begins a word, but in "URLs" it doesn't.
+fn starts_word_after_acronym(text: Str) -> Bool {
+  var rest = text
+  _ = next_kind(edit rest)
+  if first_kind(rest) is not :lower { return false }
+  after_s = rest.strip_prefix("s") else return true
+  match first_kind(after_s) {
+    :lower => true
+    :upper => text.starts_with("Is") or text.starts_with("As")  // As in "URLIsValid".
+    else => false
+  }
+}
+
+// Whether an apostrophe between these texts is in the middle of a word, as in "can't" or "o'clock".
+fn is_one_word(stem: Str, ending: Str) -> Bool {
+  var rest = stem
+  match rest.next_back() {
+    some('n' | 'N') => starts_with_word(ending, "t")
+    some('o' | 'O') => last_kind(rest) is :other and first_kind(ending) is :lower | :upper
+    else => false
+  }
+}
+
+const contractions: List<Text> = ["s", "d", "m", "ll", "re", "ve"]
+
+// The "cat" of "cat's" is a word, but its "s" isn't. Other letters may follow a quote, as in
+// f'cat'.
+fn is_contraction(stem: Str, ending: Str) -> Bool {
+  last_kind(stem) is not :other and contractions.any(word => starts_with_word(ending, word))
+}
+
+fn starts_with_word(text: Str, word: Str) -> Bool {
+  start = text.first_bytes(word.size)
+  start.bytes.equals_no_case_ascii(word) and first_kind(text[start.size..]) is not :lower | :upper
+}
+
+// Returns what a piece is compared by, which ignores its case, how its accents are encoded, the
+// shape of its apostrophes, and invisible characters.
+pub fn key_of(piece: Str) -> Text {
+  if piece.bytes.is_ascii() { return piece.lower_ascii() }
+  var key = ""
+  for c in unicode.nfd(unicode.fold_full(unicode.nfd(piece))).chars {
+    if kind_of(c) is not :invisible {
+      key.push_char(if is_apostrophe(c) { '\'' } else { c })
+    }
+  }
+
+  key
+}
