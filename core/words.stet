@@ -102,7 +102,7 @@ pub fn piece_end(text: Str, start: Size) -> Size {
 }
 
 // In "HTTPServer" the last capital begins a word, but in "URLs" it doesn't.
-fn starts_word_after_acronym(text: Str) -> Bool {
+pub fn starts_word_after_acronym(text: Str) -> Bool {
   var rest = text
   _ = next_kind(edit rest)
   if first_kind(rest) is not :lower { return false }

@@ -1,0 +1,53 @@
+// Reads the singular or the plural of a term, which may be given as prose or as an identifier.
+
+import unicode
+
+import ./words
+
+// `gaps[i]` is what stands between `words[i]` and the next word. It's empty at a hump.
+pub data Phrase { words: List<Text>, gaps: List<Text> } where words.size == gaps.size + 1
+
+pub fn is_hyphen(c: Char) -> Bool { c is '-' | '\u{2010}' | '\u{2011}' }
+
+pub fn is_separator(c: Char) -> Bool { c is '_' | '.' | '/' or is_hyphen(c) or c.is_space() }
+
+// Returns none unless the text begins and ends with a word, apart from whitespace.
+pub fn parse(text: Str) -> Phrase? {
+  var rest = unicode.trim(text), found = List<Text>(), gaps = List<Text>()
+  loop {
+    (word, after_word) = unicode.split_prefix_where(rest, c => not is_separator(c))
+    if words.key_of(word).is_empty() { return none }
+    found.push(word)
+    if after_word.is_empty() { break }
+    (gap, after_gap) = unicode.split_prefix_where(after_word, is_separator)
+    gaps.push(if gap.chars.all(c => c.is_space()) { " " } else { gap })
+    rest = after_gap
+  }
+
+  // Beside a separator, as in "GitHub account", a hump is only part of a word's spelling.
+  if found is [word] { split_at_humps(word) } else { Phrase { words: found, gaps } }
+}
+
+fn split_at_humps(text: Str) -> Phrase {
+  var found = List<Text>(), start: Size = 0
+  for at in 1..text.size {
+    if is_hump(text, at) {
+      found.push(text[start..at])
+      start = at
+    }
+  }
+
+  gaps = List.filled(found.size, Text(""))
+  found.push(text[start..])
+  Phrase { words: found, gaps }
+}
+
+// Whether a capital begins a new word here, right after another word. None does in "B2B".
+pub fn is_hump(text: Str, at: Size) -> Bool {
+  if not words.is_edge(text, at) or words.first_kind(text[at..]) is not :upper { return false }
+  match words.last_kind(text[..at]) {
+    :other => false
+    :digit => words.starts_word_after_acronym(text[at..])
+    else => true
+  }
+}
