@@ -1,0 +1,149 @@
+// Finds every occurrence of some phrases in a text, including those that overlap.
+//
+// An occurrence runs from one edge to another. It has a phrase's letters in any case, and has
+// separators only between the phrase's words.
+
+import unicode
+
+import ./phrases { Phrase }
+import ./words
+
+// The bytes of a text from `start` up to but not including `end`.
+pub data Span { start: Size, end: Size } where start <= end
+
+pub data Occurrence {
+  start: Size,
+  end: Size,
+  phrase: Size,      // Its position among the phrases of the Index.
+  word_count: Size,  // How many words the phrase has, even if the text runs them together.
+  gaps: List<Span>,  // Where the text shows that one of those words ends and the next begins.
+} where start < end
+
+// A phrase, as it's looked up. `key` is its words' keys, run together.
+type Spelling { key: Text, breaks: List<Break>, phrase: Size }
+
+// A phrase has `gap` after the first `offset` bytes of its key.
+type Break { offset: Size, gap: Text }
+
+// A text has an edge, and perhaps separators, after the first `offset` bytes of a key.
+type Joint { offset: Size, gap: Span }
+
+// The spellings are sorted by key.
+pub type Index { spellings: List<Spelling> }
+
+pub fn Index.new(all: [Phrase]) -> Index {
+  exact = List.filled_by(all.size, at => spelling_of(all[at], at, words.key_of))
+
+  // An identifier leaves out the apostrophe of "driver's license". But "well" isn't "we'll".
+  var spellings = exact
+  for at, phrase in all {
+    bare = spelling_of(phrase, at, word => words.key_of(word).replace("'", ""))
+    if phrase.words.size > 1 and bare.key != exact[at].key { spellings.push(bare) }
+  }
+
+  spellings.sort_by(spelling => spelling.key[..])
+  Index { spellings }
+}
+
+fn spelling_of(phrase: Phrase, position: Size, key_of: fn(Str) -> Text) -> Spelling {
+  var key = key_of(phrase.words[0]), breaks = List<Break>()
+  for at, gap in phrase.gaps {
+    breaks.push(Break { offset: key.size, gap })
+    key.add(key_of(phrase.words[at + 1]))
+  }
+
+  Spelling { key, breaks, phrase: position }
+}
+
+pub fn Index.find_all(self, text: Str) -> List<Occurrence> {
+  var found = List<Occurrence>(), start: Size = 0
+  while start < text.size {
+    found.append(@find_at(text, start))
+    start = words.piece_end(text, start)
+  }
+
+  found
+}
+
+// Reads one piece after another, for as long as some key begins with what has been read.
+fn Index.find_at(self, text: Str, start: Size) -> List<Occurrence> {
+  var found = List<Occurrence>(), key = "", joints = List<Joint>(), at = start
+  while at < text.size {
+    end = words.piece_end(text, at)
+    piece = words.key_of(text[at..end])
+    key.add(piece)
+    candidates = @spellings[@spellings.partition_point(spelling => spelling.key < key)..]
+    if piece.is_empty() or candidates.is_empty() or not candidates[0].key.starts_with(key) { break }
+
+    equal = candidates[..candidates.partition_point(spelling => spelling.key == key)]
+    if best_fit(equal, text, Span { start, end }, joints) is some(fit) { found.push(fit) }
+
+    at = end + unicode.split_prefix_where(text[end..], phrases.is_separator).0.size
+    joints.push(Joint { offset: key.size, gap: Span { start: end, end: at } })
+  }
+
+  found
+}
+
+// Chooses among phrases that have the same letters. One whose words all show comes first, so that
+// "login" isn't taken for "log in" when both are being renamed.
+fn best_fit(spellings: [Spelling], text: Str, span: Span, joints: [Joint]) -> Occurrence? {
+  fits = spellings.filter_map(spelling => spelling.fit(text, span, joints))
+  fits.min_by(fit => (fit.gaps.size + 1 < fit.word_count, -fit.word_count))
+}
+
+fn Spelling.fit(self, text: Str, span: Span, joints: [Joint]) -> Occurrence? {
+  var gaps = List<Span>()
+  for joint in joints {
+    gap = text[joint.gap.start..joint.gap.end]
+    at = @breaks.partition_point(each => each.offset < joint.offset)
+    if @breaks.get(at) is some(own) and own.offset == joint.offset {
+      if gap != own.gap and not can_join(gap) { return none }
+      gaps.push(joint.gap)
+    } else if not gap.is_empty() {
+      return none
+    }
+  }
+
+  if straddles_identifiers(text, span, gaps) { return none }
+  Occurrence {
+    start: span.start,
+    end: span.end,
+    phrase: @phrase,
+    word_count: @breaks.size + 1,
+    gaps,
+  }
+}
+
+pub fn is_line_break(c: Char) -> Bool { c is '\n' | '\r' }
+
+fn is_blank(c: Char) -> Bool { unicode.category(c) is :space_separator }
+
+// Whether these separators can stand between two words of one term. A full stop with a space, a
+// dash, a tab between columns and an empty line can't.
+fn can_join(gap: Str) -> Bool {
+  gap.chars.all(c => c == '_')
+    or gap.chars.all(is_blank)
+    or (gap.char_count() == 1 and gap.chars.all(c => not c.is_space()))
+    or unicode.trim_where(gap, c => is_blank(c) or c == '\t') is "\n" | "\r\n" | "\r"
+}
+
+// "first_line item_count" and "line.itemCount" are each two names, and neither holds a line item.
+fn straddles_identifiers(text: Str, span: Span, gaps: [Span]) -> Bool {
+  is_loose = gaps.any(gap => {
+    text[gap.start..gap.end].chars.any(c => c is '.' | '/' or c.is_space())
+  })
+
+  is_loose
+    and (is_glued(text, span.start)
+      or is_glued(text, span.end)
+      or gaps.any(gap => is_glued(text, gap.start)))
+}
+
+// Whether a hump or underscores join two words at this position.
+fn is_glued(text: Str, at: Size) -> Bool {
+  before = text[..at].trim_end_chars("_")
+  after = text[at..].trim_start_chars("_")
+  if before.size + after.size == text.size { return phrases.is_hump(text, at) }
+  words.last_kind(before) is not :other and words.first_kind(after) is not :other
+}
