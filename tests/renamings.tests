@@ -1,0 +1,76 @@
+import rename { Renamer }
+
+import ./helpers { renamed, renaming }
+
+test "each occurrence keeps its number" {
+  expect renamed("a person, two people", [("person|people", "user")]) == "a user, two users"
+}
+
+test "a term is never matched inside a longer word" {
+  expect renamed("the cat's category of bobcats", [("cat", "dog")])
+    == "the dog's category of bobcats"
+  expect renamed("a can can't", [("can", "tin")]) == "a tin can't"
+}
+
+test "two terms can be swapped" {
+  expect renamed("cats chase a dog", [("cat", "dog"), ("dog", "cat")]) == "dogs chase a cat"
+}
+
+test "a replacement is never replaced again" {
+  expect renamed("ant bee", [("ant", "bee"), ("bee", "cow")]) == "bee cow"
+  expect renamed("one line item", [("line item", "line item row")]) == "one line item row"
+  expect renamed("row item", [("row", "line"), ("line item", "entry")]) == "line item"
+}
+
+test "the term with more words wins, wherever it's listed" {
+  short = ("line item", "order entry")
+  long = ("item price list", "tariff")
+  expect renamed("line item price list, line item", each([short, long], [long, short]))
+    == "line tariff, order entry"
+}
+
+test "a term that's renamed to itself is protected" {
+  result = rename.all("Line_item and item", [
+    renaming("item", "product"),
+    renaming("line item", "line item"),
+  ])
+  expect result.text == "Line_item and product"
+  expect result.changes.size == 1
+}
+
+test "a term whose plural is its singular is taken as singular" {
+  expect renamed("the sheep", [("sheep|sheep", "goat")]) == "the goat"
+  expect renamed("goat, goats", [("goat", "sheep|sheep")]) == "sheep, sheep"
+}
+
+test "each change says what it replaced, where and why" {
+  result = rename.all("é cats dog", [renaming("dog", "fox"), renaming("cat", "lion")])
+  expect result.changes.map(each => (each.start, each.end, each.before, each.after))
+    == [(3, 7, "cats", "lions"), (8, 11, "dog", "fox")]
+  expect result.changes.map(each => (each.renaming, each.number)) == [(1, :plural), (0, :singular)]
+}
+
+test "there may be no text, or no renamings" {
+  expect renamed("", [("cat", "dog")]) == ""
+  expect renamed("cat", []) == "cat"
+}
+
+test "a term without a word at each end is refused" {
+  expect Renamer.new([renaming("cat|", "dog")]) fails :invalid_term("")
+  expect Renamer.new([renaming("cat", "_dog")]) fails :invalid_term("_dog")
+}
+
+test "one term can't be renamed to two things" {
+  expect Renamer.new([
+    renaming("line item", "row"),
+    renaming("LineItem", "entry|entries"),
+  ]) fails :conflict("LineItem")
+  expect Renamer.new([renaming("axe", "hatchet"), renaming("axis|axes", "line")]) fails :conflict(
+    "axes"
+  )
+}
+
+test "a renaming may be repeated" {
+  expect renamed("cats", [("cat", "dog"), ("Cat", "dog")]) == "dogs"
+  expect renamed("sheep", [("sheep|sheep", "goat"), ("sheep|sheep", "goat")]) == "goat"
+}
