@@ -2,6 +2,7 @@
 
 pub module
 
+import ./core/inference
 import ./core/overlaps
 import ./core/phrases { Phrase }
 import ./core/search { Index }
@@ -98,7 +99,7 @@ fn Renamer.changes_to(self, text: Str) -> List<Change> {
 
     // Renaming a term to itself protects it from shorter terms, in whatever way it's spelled.
     if rule.from == rule.to { continue }
-    after = rule.to.words.join(" ")
+    after = inference.style_of(text, found, rule.from).write(rule.to)
     if after == before { continue }
     changes.push(Change {
       start: found.start,

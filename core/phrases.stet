@@ -51,3 +51,14 @@ pub fn is_hump(text: Str, at: Size) -> Bool {
     else => true
   }
 }
+
+pub fn has_hump(text: Str) -> Bool {
+  for at in 1..text.size {
+    if is_hump(text, at) { return true }
+  }
+
+  false
+}
+
+// A phrase with spaces is prose, so its hyphens and other punctuation belong to its spelling.
+pub fn Phrase.has_spaces(self) -> Bool { @gaps.any(gap => gap.has(' ')) }

@@ -1,0 +1,33 @@
+// Reads and writes the capitals of one word.
+
+import unicode
+
+import ./words
+
+pub type Case = lower | title | upper
+
+// Returns none if the word doesn't tell, because it has no case or is one capital, as in "plan B".
+pub fn case_of(word: Str) -> Case? {
+  letters = cased_letters(word)
+  if (try letters.first()) is :lower { return :lower }
+  if letters.size == 1 { return none }
+  if letters.has(:lower) { :title } else { :upper }
+}
+
+fn cased_letters(word: Str) -> List<words.Kind> {
+  word.char_list().map(words.kind_of).filter(kind => kind is :lower | :upper)
+}
+
+pub fn Case.write(self, word: Str) -> Text {
+  match self {
+    :lower => unicode.lower(word)
+    :upper => unicode.upper(word)
+    :title => {
+      first = words.first_char(word) else return ""
+
+      // The word is lowered as a whole, since that's what tells a final sigma from another.
+      rest = unicode.lower(word)[unicode.lower(word[..first.utf8_size()]).size..]
+      "{unicode.title_char(first)}{rest}"
+    }
+  }
+}
