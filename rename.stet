@@ -2,7 +2,8 @@
 
 pub module
 
-import ./core/inference
+import ./core/conventions { Usage }
+import ./core/inference { Document }
 import ./core/overlaps
 import ./core/phrases { Phrase }
 import ./core/search { Index }
@@ -17,6 +18,10 @@ pub data Renaming { from: Term, to: Term }
 
 pub type Number = singular | plural
 
+// How to join the new term's words where a single word stands alone. With `inferred`, it's taken
+// for code if the signs around it say so. For source code, name `snake_case` or `camel_case`.
+pub type Convention = conventions.Convention
+
 pub data Change {
   start: Size,  // Where `before` begins in the original text, in bytes.
   end: Size,
@@ -24,6 +29,7 @@ pub data Change {
   after: Text,
   renaming: Size,  // Its position in the list of renamings.
   number: Number,
+  is_guess: Bool,  // The text didn't show the number, or how to join the new words.
 }
 
 // The changes are in the order of the text.
@@ -34,19 +40,21 @@ pub type Problem = invalid_term(Text) | conflict(Text)
 Problem is Shown {
   fn text(self) -> Text {
     match self {
-      :invalid_term(term) => "the term \"{term}\" has to begin and end with a word"
+      :invalid_term(term) =>
+        "the term \"{term}\" needs a letter or a digit, and no separator at either end"
       :conflict(term) => "the term \"{term}\" is renamed to two different things"
     }
   }
 }
 
 // Applies all the renamings to the text at once.
-pub fn all(text: Str, renamings: [Renaming]) -> Renamed fails Problem {
-  Renamer.new(renamings).apply(text)
+pub fn all(text: Str, renamings: [Renaming], convention: Convention = :inferred) -> Renamed
+    fails Problem {
+  Renamer.new(renamings).apply(text, convention)
 }
 
 // One number of one renaming.
-type Rule { from: Phrase, to: Phrase, renaming: Size, number: Number }
+type Rule { from: Phrase, to: Phrase, renaming: Size, number: Number, is_number_known: Bool }
 
 // Renamings that have been checked and indexed, for use on many texts.
 pub type Renamer { rules: List<Rule>, index: Index }
@@ -60,12 +68,15 @@ pub fn Renamer.new(renamings: [Renaming]) -> Renamer fails Problem {
         to: renaming.to.phrase(number),
         renaming: position,
         number,
+        is_number_known: true,
       }
 
+      edit earlier = by_words.get_or_insert(rule.from.words.map(word => words.key_of(word)), rule)
+      if earlier.to == rule.to { continue }
+      if renamings[earlier.renaming] != renaming { fail :conflict(renaming.from.form(number)) }
+
       // A term whose plural is its singular, such as "sheep", keeps the singular's rule.
-      earlier = by_words.get_or_insert(rule.from.words.map(word => words.key_of(word)), rule)
-      is_repeat = earlier.to == rule.to or renamings[earlier.renaming] == renaming
-      if not is_repeat { fail :conflict(renaming.from.form(number)) }
+      earlier.is_number_known = false
     }
   }
 
@@ -86,12 +97,13 @@ fn Term.phrase(self, number: Number) -> Phrase {
 
 // Everything is found in the original text before anything is written, so a replacement is never
 // replaced again.
-pub fn Renamer.apply(self, text: Str) -> Renamed {
-  changes = @changes_to(text)
+pub fn Renamer.apply(self, text: Str, convention: Convention = :inferred) -> Renamed {
+  changes = @changes_to(text, convention)
   Renamed { text: splice(text, changes), changes }
 }
 
-fn Renamer.changes_to(self, text: Str) -> List<Change> {
+fn Renamer.changes_to(self, text: Str, convention: Convention) -> List<Change> {
+  document = Document { text, convention, usage: Usage.of(text) }
   var changes = List<Change>()
   for found in overlaps.winners(@index.find_all(text), text.size) {
     rule = @rules[found.phrase]
@@ -99,7 +111,8 @@ fn Renamer.changes_to(self, text: Str) -> List<Change> {
 
     // Renaming a term to itself protects it from shorter terms, in whatever way it's spelled.
     if rule.from == rule.to { continue }
-    after = inference.style_of(text, found, rule.from).write(rule.to)
+    inferred = inference.infer(document, found, rule.from, rule.to)
+    after = inferred.style.write(rule.to)
     if after == before { continue }
     changes.push(Change {
       start: found.start,
@@ -108,6 +121,7 @@ fn Renamer.changes_to(self, text: Str) -> List<Change> {
       after,
       renaming: rule.renaming,
       number: rule.number,
+      is_guess: inferred.is_guess or not rule.is_number_known,
     })
   }
 

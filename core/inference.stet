@@ -1,6 +1,8 @@
 // Works out how an occurrence is styled.
 
 import ./casing { Case }
+import ./context { Context }
+import ./conventions { Convention, Usage, identifier_join }
 import ./phrases { Phrase }
 import ./search { Occurrence }
 import ./style { Join, Style }
@@ -20,24 +22,67 @@ fn Sample.new(text: Str, found: Occurrence) -> Sample {
   Sample { parts, gaps }
 }
 
-pub fn style_of(text: Str, found: Occurrence, from: Phrase) -> Style {
-  sample = Sample.new(text, found)
-  join = sample.join(text[found.start..found.end], from) else :as_given
+// What's known of a text as a whole.
+pub data Document { text: Str, convention: Convention, usage: Usage }
+
+// `is_guess` says that nothing showed how to join the new words.
+pub data Inferred { style: Style, is_guess: Bool }
+
+pub fn infer(document: Document, found: Occurrence, from: Phrase, to: Phrase) -> Inferred {
+  sample = Sample.new(document.text, found)
+  context = Context.new(document.text, found)
   cases = sample.parts.map(casing.case_of)
   later = later_case(cases)
   first = cases[0] else later else :lower
-  Style { join, first, rest: if join is :humps { :title } else { later else first } }
+
+  shown = sample.join(document.text[found.start..found.end], from, to) else context.join()
+  join = shown else document.lone_join(context, first, to)
+  rest = if join is :humps { :title } else { later else rest_after(first, join, context) }
+  Inferred { style: Style { join, first, rest }, is_guess: shown is none and to.words.size > 1 }
+}
+
+fn Document.lone_join(self, context: Context, case: Case, to: Phrase) -> Join {
+  match @convention {
+    :snake_case | :camel_case => identifier_join(@convention, case)
+    :inferred if context.is_code() => identifier_join(@usage.convention(to), case)
+    :inferred | :prose => if to.gaps.has("") {
+      identifier_join(:camel_case, case)
+    } else {
+      :as_given
+    }
+  }
+}
+
+// One capital may begin a sentence, as in "Cat food", or be one of many, as in "Fresh Cat Food".
+fn rest_after(first: Case, join: Join, context: Context) -> Case {
+  if join is :run_together and first is :title { return :lower }
+  if first is not :title { return first }
+  next = context.next_case(join)
+  is_sentence = if join.is_prose() {
+    context.starts_sentence() and next != some(:title)
+  } else {
+    next == some(:lower) and context.previous_case(join) is none
+  }
+
+  if is_sentence { :lower } else { :title }
 }
 
 // Returns none if the occurrence doesn't show how words are joined, as a single word doesn't.
-fn Sample.join(self, whole: Str, from: Phrase) -> Join? {
+fn Sample.join(self, whole: Str, from: Phrase, to: Phrase) -> Join? {
   if @gaps.any(gap => gap.chars.any(c => c.is_space())) {
     return :spaces(@gaps.map(gap => Text(if gap.chars.all(c => c.is_space()) { gap } else { " " })))
   }
 
-  if @gaps.first_where(gap => not gap.is_empty()) is some(gap) { return :separator(gap) }
+  // When "e-mail" becomes "text message", neither "e-mail" nor "email" shows a style.
+  is_prose = from.has_spaces() or to.has_spaces()
+  punctuation = from.gaps.filter(gap => is_prose and gap is not " " | "_" | "")
+  for at, gap in @gaps {
+    is_own = punctuation.has(gap) and gap == from.gaps[at]
+    if not gap.is_empty() and not is_own { return :separator(gap) }
+  }
+
   if phrases.has_hump(whole) { return :humps }
-  if @parts.size < from.words.size { :run_together } else { none }
+  if @parts.size + punctuation.size < from.words.size { :run_together } else { none }
 }
 
 // One capitalized word is enough, since a title has small words too.

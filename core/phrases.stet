@@ -11,8 +11,11 @@ pub fn is_hyphen(c: Char) -> Bool { c is '-' | '\u{2010}' | '\u{2011}' }
 
 pub fn is_separator(c: Char) -> Bool { c is '_' | '.' | '/' or is_hyphen(c) or c.is_space() }
 
-// Returns none unless the text begins and ends with a word, apart from whitespace.
+// Returns none unless the text has a letter or a digit, and begins and ends with a word, apart from
+// whitespace.
 pub fn parse(text: Str) -> Phrase? {
+  if not text.chars.any(c => unicode.is_letter(c) or unicode.is_digit(c)) { return none }
+
   var rest = unicode.trim(text), found = List<Text>(), gaps = List<Text>()
   loop {
     (word, after_word) = unicode.split_prefix_where(rest, c => not is_separator(c))

@@ -17,5 +17,5 @@ test "digits, symbols and a brand's capitals stay in their word" {
 }
 
 test "a term begins and ends with a word" {
-  expect parse(each("", " ", "_", "_id", "id_", ".NET", "\u{ad}")) is none
+  expect parse(each("", " ", "_", "_id", "id_", ".NET", "++", "\u{ad}")) is none
 }

@@ -121,7 +121,7 @@ fn is_blank(c: Char) -> Bool { unicode.category(c) is :space_separator }
 
 // Whether these separators can stand between two words of one term. A full stop with a space, a
 // dash, a tab between columns and an empty line can't.
-fn can_join(gap: Str) -> Bool {
+pub fn can_join(gap: Str) -> Bool {
   gap.chars.all(c => c == '_')
     or gap.chars.all(is_blank)
     or (gap.char_count() == 1 and gap.chars.all(c => not c.is_space()))

@@ -101,6 +101,18 @@ pub fn piece_end(text: Str, start: Size) -> Size {
   text.size
 }
 
+pub fn first_piece(text: Str) -> Str {
+  if text.is_empty() { text } else { text[..piece_end(text, 0)] }
+}
+
+pub fn last_piece(text: Str) -> Str {
+  for at in reverse 0..text.size {
+    if is_edge(text, at) { return text[at..] }
+  }
+
+  text
+}
+
 // In "HTTPServer" the last capital begins a word, but in "URLs" it doesn't.
 pub fn starts_word_after_acronym(text: Str) -> Bool {
   var rest = text

@@ -1,0 +1,78 @@
+// Reads what surrounds an occurrence, for the parts of its style that it doesn't show itself.
+
+import unicode
+
+import ./casing { Case }
+import ./phrases
+import ./search { Occurrence }
+import ./style { Join }
+import ./words
+
+// The nearest word on one side, which is empty if there's none, and what stands in between.
+data Neighbor { word: Str, gap: Str }
+
+pub type Context { previous: Neighbor, next: Neighbor, has_hump: Bool }
+
+fn is_outside_words(c: Char) -> Bool { words.kind_of(c) is :other }
+
+pub fn Context.new(text: Str, found: Occurrence) -> Context {
+  (before, gap_before) = unicode.split_suffix_where(text[..found.start], is_outside_words)
+  (gap_after, after) = unicode.split_prefix_where(text[found.end..], is_outside_words)
+  Context {
+    previous: Neighbor { word: words.last_piece(before), gap: gap_before },
+    next: Neighbor { word: words.first_piece(after), gap: gap_after },
+    has_hump: phrases.is_hump(text, found.start) or phrases.is_hump(text, found.end),
+  }
+}
+
+// Returns how the longer name that the occurrence is part of joins its words, if there is one.
+pub fn Context.join(self) -> Join? {
+  if @has_hump { return :humps }
+  for separator in ["_", "-"] {
+    if @previous.is_joined_by(separator) or @next.is_joined_by(separator) {
+      return :separator(separator)
+    }
+  }
+
+  is_flag = @previous.gap == "--" and @previous.word.is_empty() or @previous.gap.ends_with(" --")
+  if is_flag { :separator("-") } else { none }
+}
+
+fn Neighbor.is_joined_by(self, separator: Str) -> Bool {
+  not @word.is_empty() and (@gap == separator or (separator == "_" and @gap == "__"))
+}
+
+const signs_before: List<Text> = ["_", "$", "@", "#", ".", "/", "<", "`", "::", "->"]
+const signs_after: List<Text> = ["_", "(", "[", "/", "`", "::", "->", "=", " =", " :="]
+
+// Whether the occurrence is written as only code would be, as in "cat.name" or "feed(cat)".
+pub fn Context.is_code(self) -> Bool {
+  is_optional_plural = @next.gap == "(" and @next.word == "s"  // As in "cat(s)".
+  signs_before.any(sign => @previous.gap.ends_with(sign))
+    or (signs_after.any(sign => @next.gap.starts_with(sign)) and not is_optional_plural)
+    or (@previous.gap is "(" | "[" and not @previous.word.is_empty())
+    or (@next.gap == "." and not @next.word.is_empty())
+    or @previous.is_adjacent_number()
+    or @next.is_adjacent_number()
+}
+
+fn Neighbor.is_adjacent_number(self) -> Bool {
+  @gap.is_empty() and words.first_kind(@word) is :digit
+}
+
+// A heading or a list's item counts as a sentence, but a line that's only wrapped doesn't.
+pub fn Context.starts_sentence(self) -> Bool {
+  gap = @previous.gap
+  starts_line = gap.chars.any(search.is_line_break) and not search.can_join(gap.trim_prefix(","))
+  @previous.word.is_empty() or starts_line or gap.chars.any(c => c is '.' | '!' | '?')
+}
+
+// These return none unless the word is in the same name or the same run of prose.
+pub fn Context.previous_case(self, join: Join) -> Case? { @previous.case(join) }
+
+pub fn Context.next_case(self, join: Join) -> Case? { @next.case(join) }
+
+fn Neighbor.case(self, join: Join) -> Case? {
+  is_joined = if join is :separator(separator) { @gap == separator } else { @gap == " " }
+  if is_joined { casing.case_of(@word) } else { none }
+}
