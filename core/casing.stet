@@ -11,7 +11,20 @@ pub fn case_of(word: Str) -> Case? {
   letters = cased_letters(word)
   if (try letters.first()) is :lower { return :lower }
   if letters.size == 1 { return none }
-  if letters.has(:lower) { :title } else { :upper }
+  if letters.has(:lower) and not is_plural_acronym(word) { :title } else { :upper }
+}
+
+// As in "URLs".
+pub fn is_plural_acronym(word: Str) -> Bool {
+  letters = cased_letters(word.strip_suffix("s") else return false)
+  letters.size > 1 and not letters.has(:lower)
+}
+
+// Whether a word has capitals that starting a sentence wouldn't explain, as "API", "GitHub" and
+// "S3" do.
+pub fn has_own_capitals(word: Str) -> Bool {
+  letters = cased_letters(word)
+  letters.has(:upper) and (letters.size == 1 or letters[1..].has(:upper))
 }
 
 fn cased_letters(word: Str) -> List<words.Kind> {

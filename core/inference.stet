@@ -1,5 +1,6 @@
 // Works out how an occurrence is styled.
 
+import ./capitals { Capitals }
 import ./casing { Case }
 import ./context { Context }
 import ./conventions { Convention, Usage, identifier_join }
@@ -31,14 +32,13 @@ pub data Inferred { style: Style, is_guess: Bool }
 pub fn infer(document: Document, found: Occurrence, from: Phrase, to: Phrase) -> Inferred {
   sample = Sample.new(document.text, found)
   context = Context.new(document.text, found)
-  cases = sample.parts.map(casing.case_of)
-  later = later_case(cases)
-  first = cases[0] else later else :lower
-
+  capitals = Capitals.read(sample.parts, from)
   shown = sample.join(document.text[found.start..found.end], from, to) else context.join()
-  join = shown else document.lone_join(context, first, to)
-  rest = if join is :humps { :title } else { later else rest_after(first, join, context) }
-  Inferred { style: Style { join, first, rest }, is_guess: shown is none and to.words.size > 1 }
+  join = shown else document.lone_join(context, capitals.literal, to)
+  Inferred {
+    style: capitals.style(join, context, to),
+    is_guess: shown is none and to.words.size > 1,
+  }
 }
 
 fn Document.lone_join(self, context: Context, case: Case, to: Phrase) -> Join {
@@ -51,20 +51,6 @@ fn Document.lone_join(self, context: Context, case: Case, to: Phrase) -> Join {
       :as_given
     }
   }
-}
-
-// One capital may begin a sentence, as in "Cat food", or be one of many, as in "Fresh Cat Food".
-fn rest_after(first: Case, join: Join, context: Context) -> Case {
-  if join is :run_together and first is :title { return :lower }
-  if first is not :title { return first }
-  next = context.next_case(join)
-  is_sentence = if join.is_prose() {
-    context.starts_sentence() and next != some(:title)
-  } else {
-    next == some(:lower) and context.previous_case(join) is none
-  }
-
-  if is_sentence { :lower } else { :title }
 }
 
 // Returns none if the occurrence doesn't show how words are joined, as a single word doesn't.
@@ -83,9 +69,4 @@ fn Sample.join(self, whole: Str, from: Phrase, to: Phrase) -> Join? {
 
   if phrases.has_hump(whole) { return :humps }
   if @parts.size + punctuation.size < from.words.size { :run_together } else { none }
-}
-
-// One capitalized word is enough, since a title has small words too.
-fn later_case(cases: [Case?]) -> Case? {
-  if cases[1..].has(some(:title)) { :title } else { cases[1..].filter_map(case => case).first() }
 }

@@ -2,6 +2,7 @@
 
 import unicode
 
+import ./casing
 import ./words
 
 // `gaps[i]` is what stands between `words[i]` and the next word. It's empty at a hump.
@@ -65,3 +66,8 @@ pub fn has_hump(text: Str) -> Bool {
 
 // A phrase with spaces is prose, so its hyphens and other punctuation belong to its spelling.
 pub fn Phrase.has_spaces(self) -> Bool { @gaps.any(gap => gap.has(' ')) }
+
+// In a phrase with underscores, such as "LINE_ITEM", capitals are only a style.
+pub fn Phrase.has_own_capitals(self, at: Size) -> Bool {
+  casing.has_own_capitals(@words[at]) and not @gaps.any(gap => gap.has('_'))
+}

@@ -12,8 +12,14 @@ pub type Join =
   | run_together
   | as_given
 
-// `first` is the case of the first word, and `rest` is that of the others.
-pub data Style { join: Join, first: Case, rest: Case }
+pub data Style {
+  join: Join,
+  first: Case,  // The case of the first word.
+  rest: Case,
+  acronyms: List<Text>,      // A new word that's one of these is written just as it is here.
+  keeps_own_capitals: Bool,  // Whether a word such as "API" is written as it was given.
+  has_small_s: Bool,         // Whether a plural in capitals is written like "URLs".
+}
 
 // These stay small in the middle of a title, as in "Bill of Lading".
 const small_words: List<Text> = [
@@ -33,15 +39,28 @@ pub fn Style.write(self, phrase: Phrase) -> Text {
 pub fn Join.is_prose(self) -> Bool { self is :spaces(_) or self is :as_given }
 
 fn Style.word(self, phrase: Phrase, at: Size) -> Text {
+  word = @cased_word(phrase, at)
+  if @join.is_prose() { return word }
+  Text.from_chars(word.char_list().filter(c => not words.is_apostrophe(c)))
+}
+
+fn Style.cased_word(self, phrase: Phrase, at: Size) -> Text {
   word = phrase.words[at]
   case = if at == 0 { @first } else { @rest }
-  if not @join.is_prose() {
-    return case.write(Text.from_chars(word.char_list().filter(c => not words.is_apostrophe(c))))
+  if case is :upper {
+    is_plain_plural = word.ends_with("s") and not word.ends_with("es")
+    if not (@has_small_s and is_plain_plural and at == phrase.gaps.size) { return case.write(word) }
+    return "{case.write(word.trim_suffix("s"))}s"
   }
 
-  is_inside = 0 < at < phrase.gaps.size and phrase.gaps[at] != ""
-  is_small = is_inside and case is :title and small_words.has(word.lower_ascii())
-  if is_small { word.lower_ascii() } else { case.write(word) }
+  // A name in camel case begins with a small letter, even if that's part of an acronym.
+  if case is :lower and @join is :humps { return case.write(word) }
+  key = words.key_of(word)
+  if @acronyms.first_where(acronym => words.key_of(acronym) == key) is some(same) { return same }
+  if @keeps_own_capitals and phrase.has_own_capitals(at) { return word }
+
+  is_inside = @join.is_prose() and 0 < at < phrase.gaps.size
+  if is_inside and small_words.has(key) { key } else { case.write(word) }
 }
 
 fn Style.gap(self, phrase: Phrase, at: Size) -> Text {

@@ -1,0 +1,55 @@
+import ./helpers { renamed }
+
+test "an old acronym's capitals don't spread to the new term" {
+  (before, after) = each(
+    ("the URL is", "the web link is"),
+    ("Done. URLs go here", "Done. Web links go here"),
+    ("THE URL IS", "THE WEB LINK IS"),
+    ("Our URL Guide", "Our Web Link Guide"),
+    ("parseURL", "parseWebLink"),
+    ("URLParser", "WebLinkParser"),
+    ("allURLsFor", "allWebLinksFor"),
+    ("BASE_URL", "BASE_WEB_LINK"),
+    ("base_url", "base_web_link"),
+    ("URL-based", "web-link-based"),
+    ("URL = 1", "WEB_LINK = 1"),
+  )
+
+  expect renamed(before, [("URL", "web link")]) == after
+}
+
+test "a new acronym keeps its capitals in prose, and follows the style of an identifier" {
+  expect renamed("an access token, accessToken, AccessTokens, access_token", [
+    ("access token", "API key"),
+  ]) == "an API key, apiKey, ApiKeys, api_key"
+  expect renamed("Line items, LINE_ITEM", [("line item", "GitHub issue")])
+    == "GitHub issues, GITHUB_ISSUE"
+}
+
+test "one acronym replaces another letter for letter" {
+  expect renamed("URL URLs url parseURL parseUrl BASE_URLS URLIsValid", [
+    each(("URL", "URI"), ("url", "uri")),
+  ]) == "URI URIs uri parseURI parseUri BASE_URIS URIIsValid"
+}
+
+test "an acronym is noticed even if the term was given in lower case" {
+  expect renamed("HTTPServer, the HTTP server", [("http server", "web host")])
+    == "WebHost, the web host"
+  expect renamed("parseURL, the URLs", [("url", "web link")]) == "parseWebLink, the web links"
+}
+
+test "an acronym that both terms have is left as it was" {
+  expect renamed("userID userId userIDs USER_ID", [("user id", "account id")])
+    == "accountID accountId accountIDs ACCOUNT_ID"
+}
+
+test "terms that are given in capitals still match each occurrence's case" {
+  expect renamed("cat Cat CAT", [("CAT|CATS", "DOG|DOGS")]) == "dog Dog DOG"
+}
+
+test "a single capital or a number doesn't set the case" {
+  expect renamed("our plan B, PLAN_B, planB", [("plan b", "last resort")])
+    == "our last resort, LAST_RESORT, lastResort"
+  expect renamed("an S3 bucket, s3_bucket, myS3Bucket", [("S3 bucket", "blob store")])
+    == "an blob store, blob_store, myBlobStore"
+}
