@@ -3,6 +3,7 @@
 pub module
 
 import ./core/conventions { Usage }
+import ./core/excerpts { Position }
 import ./core/inference { Document }
 import ./core/overlaps
 import ./core/phrases { Phrase }
@@ -25,8 +26,12 @@ pub type Convention = conventions.Convention
 pub data Change {
   start: Size,  // Where `before` begins in the original text, in bytes.
   end: Size,
+  line: Int,  // The same place, counting lines and characters from 1.
+  column: Int,
   before: Text,
   after: Text,
+  leading: Text,  // Up to 30 characters of the original line on each side.
+  trailing: Text,
   renaming: Size,  // Its position in the list of renamings.
   number: Number,
   is_guess: Bool,  // The text didn't show the number, or how to join the new words.
@@ -34,6 +39,17 @@ pub data Change {
 
 // The changes are in the order of the text.
 pub data Renamed { text: Text, changes: List<Change> }
+
+// Writes one line, such as "2:5: max[LineItems → OrderEntries] = 9".
+Change is Shown {
+  fn text(self) -> Text {
+    excerpt = excerpts.printable("{@leading.trim_start()}[{@before} → {@after}]{@trailing}")
+    "{@line}:{@column}: {excerpt}{if @is_guess { "  (a guess)" } else { "" }}"
+  }
+}
+
+// Returns a line for each change.
+pub fn Renamed.preview(self) -> Text { @changes.map(change => "{change}\n").join("") }
 
 pub type Problem = invalid_term(Text) | conflict(Text)
 
@@ -104,7 +120,7 @@ pub fn Renamer.apply(self, text: Str, convention: Convention = :inferred) -> Ren
 
 fn Renamer.changes_to(self, text: Str, convention: Convention) -> List<Change> {
   document = Document { text, convention, usage: Usage.of(text) }
-  var changes = List<Change>()
+  var changes = List<Change>(), position = Position {}, passed: Size = 0
   for found in overlaps.winners(@index.find_all(text), text.size) {
     rule = @rules[found.phrase]
     before = text[found.start..found.end]
@@ -114,11 +130,17 @@ fn Renamer.changes_to(self, text: Str, convention: Convention) -> List<Change> {
     inferred = inference.infer(document, found, rule.from, rule.to)
     after = inferred.style.write(rule.to)
     if after == before { continue }
+    position.advance(text[passed..found.start])
+    passed = found.start
     changes.push(Change {
       start: found.start,
       end: found.end,
+      line: position.line,
+      column: position.column,
       before,
       after,
+      leading: excerpts.leading(text[..found.start]),
+      trailing: excerpts.trailing(text[found.end..]),
       renaming: rule.renaming,
       number: rule.number,
       is_guess: inferred.is_guess or not rule.is_number_known,
