@@ -7,15 +7,16 @@ import ./conventions { Convention, Usage, identifier_join }
 import ./phrases { Phrase }
 import ./search { Occurrence }
 import ./style { Join, Style }
+import ./words
 
 // An occurrence, cut where the text shows the breaks between its words.
-type Sample { parts: List<Str>, gaps: List<Str> } where parts.size == gaps.size + 1
+type Sample { parts: List<Str>, gaps: List<Text> } where parts.size == gaps.size + 1
 
 fn Sample.new(text: Str, found: Occurrence) -> Sample {
-  var parts = List<Str>(), gaps = List<Str>(), start = found.start
+  var parts = List<Str>(), gaps = List<Text>(), start = found.start
   for gap in found.gaps {
     parts.push(text[start..gap.start])
-    gaps.push(text[gap.start..gap.end])
+    gaps.push(words.visible(text[gap.start..gap.end]))
     start = gap.end
   }
 
@@ -58,6 +59,10 @@ fn Sample.join(self, whole: Str, from: Phrase, to: Phrase) -> Join? {
   if @gaps.any(gap => gap.chars.any(c => c.is_space())) {
     return :spaces(@gaps.map(gap => Text(if gap.chars.all(c => c.is_space()) { gap } else { " " })))
   }
+
+  // No one separator would turn "cart.line_item" into "cart.order_entry".
+  is_mixed = @gaps == from.gaps and @gaps.any(gap => gap != @gaps[0])
+  if is_mixed and not to.has_spaces() and not to.gaps.has("") { return :as_given }
 
   // When "e-mail" becomes "text message", neither "e-mail" nor "email" shows a style.
   is_prose = from.has_spaces() or to.has_spaces()

@@ -78,12 +78,14 @@ fn Index.find_at(self, text: Str, start: Size) -> List<Occurrence> {
     equal = candidates[..candidates.partition_point(spelling => spelling.key == key)]
     if best_fit(equal, text, Span { start, end }, joints) is some(fit) { found.push(fit) }
 
-    at = end + unicode.split_prefix_where(text[end..], phrases.is_separator).0.size
+    at = end + unicode.split_prefix_where(text[end..], is_in_gap).0.size
     joints.push(Joint { offset: key.size, gap: Span { start: end, end: at } })
   }
 
   found
 }
+
+fn is_in_gap(c: Char) -> Bool { phrases.is_separator(c) or words.is_invisible(c) }
 
 // Chooses among phrases that have the same letters. One whose words all show comes first, so that
 // "login" isn't taken for "log in" when both are being renamed.
@@ -93,19 +95,21 @@ fn best_fit(spellings: [Spelling], text: Str, span: Span, joints: [Joint]) -> Oc
 }
 
 fn Spelling.fit(self, text: Str, span: Span, joints: [Joint]) -> Occurrence? {
-  var gaps = List<Span>()
+  var gaps = List<Span>(), is_as_given = @breaks.any(each => each.gap != " ")
   for joint in joints {
-    gap = text[joint.gap.start..joint.gap.end]
+    gap = words.visible(text[joint.gap.start..joint.gap.end])
     at = @breaks.partition_point(each => each.offset < joint.offset)
     if @breaks.get(at) is some(own) and own.offset == joint.offset {
       if gap != own.gap and not can_join(gap) { return none }
+      if gap != own.gap { is_as_given = false }
       gaps.push(joint.gap)
     } else if not gap.is_empty() {
       return none
     }
   }
 
-  if straddles_identifiers(text, span, gaps) { return none }
+  // A term that's given as "cart.line_item" is meant to span two names.
+  if not is_as_given and straddles_identifiers(text, span, gaps) { return none }
   Occurrence {
     start: span.start,
     end: span.end,

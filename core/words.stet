@@ -68,6 +68,12 @@ pub fn last_kind(text: Str) -> Kind {
 
 pub fn is_apostrophe(c: Char) -> Bool { c is '\'' | '’' }
 
+pub fn is_invisible(c: Char) -> Bool { kind_of(c) is :invisible }
+
+pub fn visible(text: Str) -> Text {
+  Text.from_chars(text.char_list().filter(c => not is_invisible(c)))
+}
+
 pub fn is_edge(text: Str, at: Size) -> Bool {
   if not text.is_boundary(at) { return false }
   before = text[..at]
@@ -76,7 +82,7 @@ pub fn is_edge(text: Str, at: Size) -> Bool {
   next = first_char(after) else return true
 
   if kind_of(next) is :mark { return false }
-  if kind_of(previous) is :invisible and kind_of(next) is :invisible { return false }
+  if is_invisible(previous) and is_invisible(next) { return false }
   if is_apostrophe(next) { return not is_one_word(before, after[next.utf8_size()..]) }
   if is_apostrophe(previous) {
     stem = before[..at - previous.utf8_size()]
@@ -153,12 +159,5 @@ fn starts_with_word(text: Str, word: Str) -> Bool {
 // shape of its apostrophes, and invisible characters.
 pub fn key_of(piece: Str) -> Text {
   if piece.bytes.is_ascii() { return piece.lower_ascii() }
-  var key = ""
-  for c in unicode.nfd(unicode.fold_full(unicode.nfd(piece))).chars {
-    if kind_of(c) is not :invisible {
-      key.push_char(if is_apostrophe(c) { '\'' } else { c })
-    }
-  }
-
-  key
+  visible(unicode.nfd(unicode.fold_full(unicode.nfd(piece)))).replace("’", "'")
 }

@@ -64,3 +64,14 @@ test "capitals follow Unicode" {
   expect renamed("Cat", [("cat", "ως")]) == "Ως"
   expect renamed("Cafe\u{301}s", [("café", "bar")]) == "Bars"
 }
+
+test "an invisible character between two words doesn't hide a term" {
+  expect renamed("line\u{ad}Item, line\u{200e} item", [line_item]) == "orderEntry, order entry"
+  expect renamed("a\u{ad}猫", [("a\u{ad}猫", "row")]) == "row"
+}
+
+test "a term may mix separators" {
+  expect renamed("cart.line_item_id, CartLineItem", [("cart.line_item", "cart.row_entry")])
+    == "cart.row_entry_id, CartRowEntry"
+  expect renamed("a.a_a", [("a.a_a", "row")]) == "row"
+}
