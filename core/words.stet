@@ -81,8 +81,11 @@ pub fn is_edge(text: Str, at: Size) -> Bool {
   previous = last_char(before) else return true
   next = first_char(after) else return true
 
-  if kind_of(next) is :mark { return false }
+  // These come first, so that a long run of marks and invisible characters is only read at its
+  // ends.
   if is_invisible(previous) and is_invisible(next) { return false }
+  if starts_with_mark(after) { return false }
+
   if is_apostrophe(next) { return not is_one_word(before, after[next.utf8_size()..]) }
   if is_apostrophe(previous) {
     stem = before[..at - previous.utf8_size()]
@@ -94,6 +97,15 @@ pub fn is_edge(text: Str, at: Size) -> Bool {
     (:upper, :upper) => starts_word_after_acronym(after)
     else => true
   }
+}
+
+fn starts_with_mark(text: Str) -> Bool {
+  var rest = text
+  while rest.next_char() is some(c) {
+    if not is_invisible(c) { return kind_of(c) is :mark }
+  }
+
+  false
 }
 
 // Returns the first edge after `start`.

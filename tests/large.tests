@@ -1,0 +1,23 @@
+// Each of these would take minutes if any step were quadratic.
+
+import rename
+
+import ./helpers { renamed, renaming }
+
+const cat = ("cat", "guinea pig")
+
+test "one long name with many occurrences" {
+  expect renamed("cat_".repeat(20_000), [cat]) == "guinea_pig_".repeat(20_000)
+}
+
+test "a long run of anything between two occurrences" {
+  run = each("x", "X", " ", "_", "+", "'", "\u{301}", "\u{ad}", "\u{ad}\u{ad}\u{301}")
+    .repeat(100_000)
+  expect renamed("cat {run} cat", [("cat", "dog")]) == "dog {run} dog"
+}
+
+test "many renamings" {
+  renamings = List.filled_by(5000, n => renaming("old {n} name", "new {n} name"))
+  text = List.filled_by(5000, n => "old_{n}_name").join(" ")
+  expect rename.all(text, renamings).text == text.replace("old", "new")
+}
