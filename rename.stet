@@ -66,6 +66,8 @@ Problem is Shown {
 // Applies all the renamings to the text at once.
 pub fn all(text: Str, renamings: [Renaming], convention: Convention = :inferred) -> Renamed
     fails Problem {
+  claim if succeeds { is_faithful(result, text) }
+
   Renamer.new(renamings).apply(text, convention)
 }
 
@@ -114,14 +116,24 @@ fn Term.phrase(self, number: Number) -> Phrase {
 // Everything is found in the original text before anything is written, so a replacement is never
 // replaced again.
 pub fn Renamer.apply(self, text: Str, convention: Convention = :inferred) -> Renamed {
+  claim is_faithful(result, text)
+
   changes = @changes_to(text, convention)
   Renamed { text: splice(text, changes), changes }
 }
 
 fn Renamer.changes_to(self, text: Str, convention: Convention) -> List<Change> {
+  claim are_in_order(result)
+  claim every change in result { replaces_whole_words(change, text) }
+
   document = Document { text, convention, usage: Usage.of(text) }
   var changes = List<Change>(), position = Position {}, passed: Size = 0
-  for found in overlaps.winners(@index.find_all(text), text.size) {
+  winners = overlaps.winners(@index.find_all(text), text.size)
+  for at, found in winners {
+    invariant are_in_order(changes)
+    invariant if changes.last() is some(last) { at > 0 and last.end <= winners[at - 1].end }
+    invariant every change in changes { replaces_whole_words(change, text) }
+
     rule = @rules[found.phrase]
     before = text[found.start..found.end]
 
@@ -151,8 +163,12 @@ fn Renamer.changes_to(self, text: Str, convention: Convention) -> List<Change> {
 }
 
 fn splice(text: Str, changes: [Change]) -> Text {
+  claim result == edited(text, changes)
+
   var spliced = "", done: Size = 0
-  for change in changes {
+  for at, change in changes {
+    invariant done == end_of(changes[..at]) and spliced == edited_start(text, changes[..at])
+
     spliced.add(text[done..change.start])
     spliced.add(change.after)
     done = change.end
@@ -160,4 +176,41 @@ fn splice(text: Str, changes: [Change]) -> Text {
 
   spliced.add(text[done..])
   spliced
+}
+
+// The claims above are written in terms of these definitions.
+
+// The new text is the original with the listed changes and no others. Each replaces whole words of
+// the original, and no two replace the same bytes.
+pub spec fn is_faithful(renamed: Renamed, original: [u8]) -> Bool {
+  renamed.text == edited(original, renamed.changes)
+    and are_in_order(renamed.changes)
+    and every change in renamed.changes { replaces_whole_words(change, original) }
+}
+
+spec fn are_in_order(changes: [Change]) -> Bool {
+  every at in 1..changes.size { changes[at - 1].end <= changes[at].start }
+}
+
+spec fn replaces_whole_words(change: Change, original: [u8]) -> Bool {
+  change.start < change.end <= original.size
+    and change.before == original[change.start..change.end]
+    and words.is_whole(original, change.start, change.end)
+}
+
+spec fn edited(original: [u8], changes: [Change]) -> [u8] {
+  edited_start(original, changes) + between(original, end_of(changes), original.size)
+}
+
+// The new text, as far as the end of the last change.
+spec fn edited_start(original: [u8], changes: [Change]) -> [u8] {
+  last = changes.last() else return []
+  earlier = changes[..changes.size - 1]
+  edited_start(original, earlier) + between(original, end_of(earlier), last.start) + last.after
+}
+
+spec fn end_of(changes: [Change]) -> Int { changes.last()?.end else 0 }
+
+spec fn between(original: [u8], start: Int, end: Int) -> [u8] {
+  if 0 <= start <= end <= original.size { original[start..end] } else { [] }
 }

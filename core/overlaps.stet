@@ -5,13 +5,52 @@ import ./search { Occurrence }
 // Returns the winners in the order of the text. The term with more words wins, then the one that
 // begins first, and then the longer one. An occurrence that has lost doesn't block any other.
 pub fn winners(found: [Occurrence], text_size: Size) -> List<Occurrence> {
+  claim every winner in result { found.has(winner) }
+  claim every at in 1..result.size { result[at - 1].end <= result[at].start }
+
+  // An occurrence is only left behind for one that overlaps it and has at least as many words.
+  claim every each in found {
+    any winner in result { covers(winner, each) }
+  }
+
+  ranked = found.sorted_by(each => (-each.word_count, each.start, -each.end))
   var is_taken = List.filled(text_size, false), chosen = List<Occurrence>()
-  for each in found.sorted_by(each => (-each.word_count, each.start, -each.end)) {
+  for rank, each in ranked {
+    invariant is_taken.size == text_size
+    invariant every winner in chosen { ranked[..rank].has(winner) }
+    invariant every winner in chosen {
+      every later in ranked[rank..] { winner.word_count >= later.word_count }
+    }
+
+    invariant every at in 0..text_size {
+      is_taken[at] == any winner in chosen { winner.start <= at < winner.end }
+    }
+
+    invariant every winner in chosen { winner.end <= text_size }
+    invariant every i in 0..chosen.size {
+      every j in 0..i { not overlap(chosen[i], chosen[j]) }
+    }
+
+    invariant every done in ranked[..rank] {
+      any winner in chosen { covers(winner, done) }
+    }
+
     if is_taken[each.start..each.end].has(true) { continue }
-    for at in each.start..each.end { is_taken[at] = true }
+    prove every winner in chosen { not overlap(winner, each) } by {
+      prove if overlap(winner, each) { is_taken[max(winner.start, each.start)] }
+    }
+
+    is_taken[each.start..each.end].fill(true)
     chosen.push(each)
   }
 
   chosen.sort_by(each => each.start)
   chosen
+}
+
+spec fn overlap(a: Occurrence, b: Occurrence) -> Bool { a.start < b.end and b.start < a.end }
+
+// A winner also covers itself.
+spec fn covers(winner: Occurrence, other: Occurrence) -> Bool {
+  overlap(winner, other) and winner.word_count >= other.word_count
 }

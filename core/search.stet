@@ -56,6 +56,8 @@ fn spelling_of(phrase: Phrase, position: Size, key_of: fn(Str) -> Text) -> Spell
 }
 
 pub fn Index.find_all(self, text: Str) -> List<Occurrence> {
+  claim every each in result { words.is_whole(text, each.start, each.end) }
+
   var found = List<Occurrence>(), start: Size = 0
   while start < text.size {
     found.append(@find_at(text, start))
@@ -67,6 +69,10 @@ pub fn Index.find_all(self, text: Str) -> List<Occurrence> {
 
 // Reads one piece after another, for as long as some key begins with what has been read.
 fn Index.find_at(self, text: Str, start: Size) -> List<Occurrence> {
+  claim every each in result {
+    each.start == start and not words.is_inside_word(text, each.end)
+  }
+
   var found = List<Occurrence>(), key = "", joints = List<Joint>(), at = start
   while at < text.size {
     end = words.piece_end(text, at)
@@ -90,11 +96,15 @@ fn is_in_gap(c: Char) -> Bool { phrases.is_separator(c) or words.is_invisible(c)
 // Chooses among phrases that have the same letters. One whose words all show comes first, so that
 // "login" isn't taken for "log in" when both are being renamed.
 fn best_fit(spellings: [Spelling], text: Str, span: Span, joints: [Joint]) -> Occurrence? {
+  claim if result is some(fit) { fit.start == span.start and fit.end == span.end }
+
   fits = spellings.filter_map(spelling => spelling.fit(text, span, joints))
   fits.min_by(fit => (fit.gaps.size + 1 < fit.word_count, -fit.word_count))
 }
 
 fn Spelling.fit(self, text: Str, span: Span, joints: [Joint]) -> Occurrence? {
+  claim if result is some(fit) { fit.start == span.start and fit.end == span.end }
+
   var gaps = List<Span>(), is_as_given = @breaks.any(each => each.gap != " ")
   for joint in joints {
     gap = words.visible(text[joint.gap.start..joint.gap.end])

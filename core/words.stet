@@ -31,6 +31,15 @@ pub fn kind_of(c: Char) -> Kind {
   }
 }
 
+spec fn ascii_kind(byte: u8) -> Kind {
+  match byte {
+    'a'..='z' => :lower
+    'A'..='Z' => :upper
+    '0'..='9' => :digit
+    else => :other
+  }
+}
+
 pub fn first_char(text: Str) -> Char? {
   var rest = text
   rest.next_char()
@@ -43,7 +52,14 @@ pub fn last_char(text: Str) -> Char? {
 
 // Removes the first character that's neither a mark nor invisible, and returns its kind.
 fn next_kind(edit text: Str) -> Kind {
+  spec all = (old text).bytes
+
+  claim if all.size == 0 { result is :other }
+  claim if all.size > 0 and all[0] <= 0x7f { result == ascii_kind(all[0]) and text == all[1..] }
+
   while text.next_char() is some(c) {
+    invariant if all.size == 0 or all[0] <= 0x7f { text == all }
+
     kind = kind_of(c)
     if kind is not :mark | :invisible { return kind }
   }
@@ -52,13 +68,20 @@ fn next_kind(edit text: Str) -> Kind {
 }
 
 pub fn first_kind(text: Str) -> Kind {
+  claim if text.size == 0 { result is :other }
+  claim if text.size > 0 and text[0] <= 0x7f { result == ascii_kind(text[0]) }
+
   var rest = text
   next_kind(edit rest)
 }
 
 pub fn last_kind(text: Str) -> Kind {
+  claim if text.bytes.last() is some(last) and last <= 0x7f { result == ascii_kind(last) }
+
   var rest = text
   while rest.next_back() is some(c) {
+    invariant if text.bytes.last() is some(last) and last <= 0x7f { rest == text }
+
     kind = kind_of(c)
     if kind is not :mark | :invisible { return kind }
   }
@@ -74,7 +97,23 @@ pub fn visible(text: Str) -> Text {
   Text.from_chars(text.char_list().filter(c => not is_invisible(c)))
 }
 
+// Says what's inside a word without the rules below, but only for ASCII: a small letter after any
+// letter, a digit after a digit, or a capital after a capital, unless a word may begin with it.
+pub spec fn is_inside_word(text: [u8], at: Int) -> Bool {
+  if not (0 < at < text.size) { return false }
+  may_begin_word = at + 1 < text.size and (text[at + 1] is 'a'..='z' or text[at + 1] > 0x7f)
+  (text[at - 1] is 'a'..='z' | 'A'..='Z' and text[at] is 'a'..='z')
+    or (text[at - 1] is '0'..='9' and text[at] is '0'..='9')
+    or (text[at - 1] is 'A'..='Z' and text[at] is 'A'..='Z' and not may_begin_word)
+}
+
+pub spec fn is_whole(text: [u8], start: Int, end: Int) -> Bool {
+  not is_inside_word(text, start) and not is_inside_word(text, end)
+}
+
 pub fn is_edge(text: Str, at: Size) -> Bool {
+  claim if result { not is_inside_word(text, at) }
+
   if not text.is_boundary(at) { return false }
   before = text[..at]
   after = text[at..]
@@ -111,6 +150,7 @@ fn starts_with_mark(text: Str) -> Bool {
 // Returns the first edge after `start`.
 pub fn piece_end(text: Str, start: Size) -> Size {
   require start < text.size
+  claim start < result <= text.size and not is_inside_word(text, result)
 
   for at in start + 1..text.size {
     if is_edge(text, at) { return at }
