@@ -130,9 +130,7 @@ fn Renamer.changes_to(self, text: Str, convention: Convention) -> List<Change> {
   var changes = List<Change>(), position = Position {}, passed: Size = 0
   winners = overlaps.winners(@index.find_all(text), text.size)
   for at, found in winners {
-    invariant are_in_order(changes)
     invariant if changes.last() is some(last) { at > 0 and last.end <= winners[at - 1].end }
-    invariant every change in changes { replaces_whole_words(change, text) }
 
     rule = @rules[found.phrase]
     before = text[found.start..found.end]

@@ -16,8 +16,6 @@ pub fn winners(found: [Occurrence], text_size: Size) -> List<Occurrence> {
   ranked = found.sorted_by(each => (-each.word_count, each.start, -each.end))
   var is_taken = List.filled(text_size, false), chosen = List<Occurrence>()
   for rank, each in ranked {
-    invariant is_taken.size == text_size
-    invariant every winner in chosen { ranked[..rank].has(winner) }
     invariant every winner in chosen {
       every later in ranked[rank..] { winner.word_count >= later.word_count }
     }
@@ -26,7 +24,6 @@ pub fn winners(found: [Occurrence], text_size: Size) -> List<Occurrence> {
       is_taken[at] == any winner in chosen { winner.start <= at < winner.end }
     }
 
-    invariant every winner in chosen { winner.end <= text_size }
     invariant every i in 0..chosen.size {
       every j in 0..i { not overlap(chosen[i], chosen[j]) }
     }

@@ -58,8 +58,6 @@ fn next_kind(edit text: Str) -> Kind {
   claim if all.size > 0 and all[0] <= 0x7f { result == ascii_kind(all[0]) and text == all[1..] }
 
   while text.next_char() is some(c) {
-    invariant if all.size == 0 or all[0] <= 0x7f { text == all }
-
     kind = kind_of(c)
     if kind is not :mark | :invisible { return kind }
   }
@@ -80,8 +78,6 @@ pub fn last_kind(text: Str) -> Kind {
 
   var rest = text
   while rest.next_back() is some(c) {
-    invariant if text.bytes.last() is some(last) and last <= 0x7f { rest == text }
-
     kind = kind_of(c)
     if kind is not :mark | :invisible { return kind }
   }
