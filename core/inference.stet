@@ -1,5 +1,7 @@
 // Works out how an occurrence is styled.
 
+import unicode
+
 import ./capitals { Capitals }
 import ./casing { Case }
 import ./context { Context }
@@ -57,7 +59,9 @@ fn Document.lone_join(self, context: Context, case: Case, to: Phrase) -> Join {
 // Returns none if the occurrence doesn't show how words are joined, as a single word doesn't.
 fn Sample.join(self, whole: Str, from: Phrase, to: Phrase) -> Join? {
   if @gaps.any(gap => gap.chars.any(c => c.is_space())) {
-    return :spaces(@gaps.map(gap => Text(if gap.chars.all(c => c.is_space()) { gap } else { " " })))
+    return :spaces(
+      @gaps.map(gap => Text(if gap.has('\n') or unicode.trim(gap).is_empty() { gap } else { " " }))
+    )
   }
 
   // No one separator would turn "cart.line_item" into "cart.order_entry".

@@ -84,11 +84,19 @@ fn Index.find_at(self, text: Str, start: Size) -> List<Occurrence> {
     equal = candidates[..candidates.partition_point(spelling => spelling.key == key)]
     if best_fit(equal, text, Span { start, end }, joints) is some(fit) { found.push(fit) }
 
-    at = end + unicode.split_prefix_where(text[end..], is_in_gap).0.size
+    at = end + gap_size(text[end..])
     joints.push(Joint { offset: key.size, gap: Span { start: end, end: at } })
   }
 
   found
+}
+
+// Measures the separators that a text starts with. After a line break, they may include the margin
+// of a comment.
+fn gap_size(text: Str) -> Size {
+  separators = unicode.split_prefix_where(text, is_in_gap).0
+  if not separators.has('\n') { return separators.size }
+  unicode.split_prefix_where(text, c => is_in_gap(c) or c is '#' | '*' | '>').0.size
 }
 
 fn is_in_gap(c: Char) -> Bool { phrases.is_separator(c) or words.is_invisible(c) }
@@ -110,7 +118,8 @@ fn Spelling.fit(self, text: Str, span: Span, joints: [Joint]) -> Occurrence? {
     gap = words.visible(text[joint.gap.start..joint.gap.end])
     at = @breaks.partition_point(each => each.offset < joint.offset)
     if @breaks.get(at) is some(own) and own.offset == joint.offset {
-      if gap != own.gap and not can_join(gap) { return none }
+      is_allowed = gap == own.gap or can_join(gap) or wraps_comment(text[..joint.gap.start], gap)
+      if not is_allowed { return none }
       if gap != own.gap { is_as_given = false }
       gaps.push(joint.gap)
     } else if not gap.is_empty() {
@@ -140,6 +149,17 @@ pub fn can_join(gap: Str) -> Bool {
     or gap.chars.all(is_blank)
     or (gap.char_count() == 1 and gap.chars.all(c => not c.is_space()))
     or unicode.trim_where(gap, c => is_blank(c) or c == '\t') is "\n" | "\r\n" | "\r"
+}
+
+// Whether the gap leads from one line of a comment or a quotation to the next. A star that isn't
+// indented is taken for a list's bullet.
+fn wraps_comment(before: Str, gap: Str) -> Bool {
+  (line_end, next_line) = gap.cut('\n')
+  margin = next_line else return false
+  sign = margin.trim()
+  is_sign = sign is "//" | "///" | "#" | "--" | ">" or (sign == "*" and not margin.starts_with("*"))
+  if not is_sign or not line_end.is_blank() or margin.has('\n') { return false }
+  (before.cut_last('\n').1 else before).trim_start().starts_with(sign)
 }
 
 // "first_line item_count" and "line.itemCount" are each two names, and neither holds a line item.

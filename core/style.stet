@@ -6,7 +6,7 @@ import ./search
 import ./words
 
 pub type Join =
-  | spaces(List<Text>)  // Holds the whitespace that was between the old words.
+  | spaces(List<Text>)  // Holds the spaces and line breaks that were between the old words.
   | separator(Text)
   | humps
   | run_together

@@ -30,6 +30,7 @@ const fragments: List<Text> = [
   "'",
   "’",
   "+",
+  "#",
   "\n",
   "\r",
   "\u{a0}",

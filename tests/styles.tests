@@ -75,3 +75,20 @@ test "a term may mix separators" {
     == "cart.row_entry_id, CartRowEntry"
   expect renamed("a.a_a", [("a.a_a", "row")]) == "row"
 }
+
+test "a term is found across the lines of a comment" {
+  sign = each("//", "  #", " *", "--", ">")
+  expect renamed("x\n{sign} a line\r\n{sign} item", [line_item])
+    == "x\n{sign} a order\r\n{sign} entry"
+}
+
+test "a term isn't found across bullets, or from code into a comment" {
+  text = each(
+    "* line\n* item",
+    "- line\n- item",
+    "a line\n// item",
+    "# line\n#\n# item",
+    "# line\n\n# item",
+  )
+  expect renamed(text, [line_item]) == text
+}
