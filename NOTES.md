@@ -4,6 +4,7 @@
 - Should "a" and "an" follow the new term? The spec speaks only of the term, so "a line item" becomes "a order entry". The same goes for a plural's apostrophe, as in "mice'".
 - Is "lineitem" a spelling of "line item"? It's taken to be one, since table and package names are written so. The price is that "car pet" also finds "carpet".
 - Are "line.item" and "line/item" spellings too? They're taken to be, for keys and paths, though the first may be a field of a variable called `line`.
+- Is the "n" of an escape part of the next word? It is, so "cat" isn't found in `"\ncat"`. Otherwise "able" would be found in `C:\table`.
 
 ## Rules that must always hold
 1. Nothing in my text changes except what the preview shows, and all that it shows is done.
@@ -12,3 +13,24 @@
 4. Where terms overlap, the one with more words wins.
 5. No occurrence is left behind, unless it lost to one that overlaps it.
 6. The new term has the capitals, separators and number of the occurrence that it replaces.
+
+## Other rules
+Finding
+- A word ends at a character that's no letter or digit, at a hump, between a letter and a digit, and between scripts with and without case. Chinese or Thai isn't split further.
+- "can't" and "o'clock" are one word each. "cat's" holds the word "cat", but not the word "s".
+- Case and the encoding of accents are ignored, but accents aren't. Invisible characters are ignored, and those inside an occurrence go with it.
+- A one-word term is found across a hump, so "username" finds "userName", but never across a separator.
+- A term's words may be joined by spaces, underscores, one hyphen, dot or slash, or one line break, which may be inside a comment that's marked by `//`, `#`, `--`, `>` or an indented `*`.
+- A term isn't found across a space, dot or slash that parts two longer names, as in "first_line item" or "line.itemCount".
+- A term of several words is also found without its apostrophes, and identifiers are written without them.
+- In an overlap with equal words, the first occurrence wins, and then the longer. One that has lost blocks no other.
+- If "login" and "log in" are both renamed, the text "login" belongs to the first.
+
+Writing
+- An old term whose plural is its singular is taken as singular, and marked as a guess if the new forms differ.
+- A replacement that equals what was there isn't listed as a change.
+- A lone word in code follows the convention that more of the text's names use. In a tie it's snake case, unless the new term was given with humps.
+- A lone word in prose is joined as the new term was given.
+- A new word's own capitals, as in "API" or "GitHub", are kept in prose, and in an identifier only if the old term had an acronym there. A capital at the start of a word isn't its own, so "Python script" may become "python script".
+- Small words such as "of" stay small inside a title.
+- A line break inside an occurrence is kept, unless the new term is one word.
