@@ -1,6 +1,10 @@
 // Old terms of several words whose first word is one letter, such as "e-mail" and "T-shirt".
 
-import ./helpers { renamed }
+import unicode
+
+import rename { Convention }
+
+import ./helpers { renamed, renaming }
 
 test "a first letter that was given small keeps the capital that the text gives it" {
   email = ("e-mail", "email")
@@ -15,4 +19,98 @@ test "a first letter that was given small keeps the capital that the text gives 
 test "a first letter that was given as a capital is spelling" {
   expect renamed("T-shirts sell well. Buy a T-shirt.", [("T-shirt", "top")])
     == "Tops sell well. Buy a top."
+}
+
+// Each has a % where the occurrence goes.
+const places: List<Text> = [
+  "% is slow.",
+  "Done. % is slow.",
+  "Send an % now",
+  "Your % Address",
+  "NO % HERE",
+  "<b>%</b>",
+  "label: \"%\"",
+  "form.% = 1",
+  "get_%_id",
+  "my-%-field",
+  "send%Now",
+  "run --%",
+]
+
+const new_terms: List<Text> = ["note", "text message", "chat-line", "chatLine", "chat_line"]
+
+// Returns what's written for one occurrence.
+fn written(place: Str, occurrence: Str, from: Str, to: Str, convention: Convention) -> Text {
+  result = rename.all(place.replace("%", occurrence), [renaming(from, to)], convention)
+  [change] = result.changes else panic("the occurrence is changed")
+  change.after
+}
+
+fn begins_with_capital(text: Str) -> Bool { text[0] is 'A'..='Z' }
+
+test "a small first letter's case is kept in every place, whatever follows it" {
+  letter = each("x", "é", "e\u{301}")
+  (rest, rest_in_text) = each(
+    ("axis", "axis"),
+    ("axis", "Axis"),
+    ("axis", "AXIS"),
+    ("axis URL", "axis URL"),
+    ("URL", "URL"),
+    ("b test", "B test"),
+    ("11", "11"),
+  )
+
+  from = "{letter} {rest}"
+  occurrence = "{unicode.upper(letter)} {rest_in_text}".replace(" ", each("-", "_"))
+  for place in places {
+    for to in new_terms {
+      expect begins_with_capital(written(place, occurrence, from, to, :inferred))
+    }
+  }
+}
+
+test "a small first letter is treated as a longer first word is" {
+  given = each("-mail", " mail", "_mail", "-mail address")
+  gap = each(" ", "-", "_", ".", "/", "\n")
+  rest = given.replace("_", "-").replace(" ", "-").replace("-", gap)
+  convention = each(Convention.all)
+  for place in places {
+    // A term that's joined loosely isn't found at the end of a longer name.
+    if gap is not "-" | "_" and place is "get_%_id" | "send%Now" { continue }
+    for to in new_terms {
+      expect written(place, "E{rest}", "e{given}", to, convention)
+        == written(place, "Air{rest}", "air{given}", to, convention)
+    }
+  }
+}
+
+test "a capital first letter gives a capital only at the start of a sentence" {
+  (place, is_start) = each(
+    ("% sales are up.", true),
+    ("Sales are up. %, anyone?", true),
+    ("Really? %!", true),
+    ("Stock\n- %", true),
+    ("# %", true),
+    ("Buy a %.", false),
+    ("Buy one\n% today", false),
+    ("Hats, % and all", false),
+    ("Our % Guide", false),
+  )
+
+  from = each("T-shirt", "T shirt", "TShirt")
+  occurrence = "T{each(" ", "-", "\u{2011}")}shirt"
+  for convention in [Convention.inferred, :prose] {
+    for to in new_terms {
+      expect begins_with_capital(written(place, occurrence, from, to, convention)) == is_start
+    }
+  }
+}
+
+test "a capital first letter gives no capital in code, even where a sentence could start" {
+  text = "T_shirt. T-shirt-size. T-shirt.png, shop.T-shirt, T/shirt"
+  expect renamed(text, [("T-shirt", "top")]) == "top. top-size. top.png, shop.top, top"
+}
+
+test "the prose convention says that it's a sentence, whatever signs are near" {
+  expect rename.all("_T-shirts_ sell", [renaming("T-shirt", "top")], :prose).text == "_Tops_ sell"
 }
