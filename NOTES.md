@@ -13,6 +13,7 @@
 4. Where terms overlap, the one with more words wins.
 5. No occurrence is left behind, unless it lost to one that overlaps it.
 6. The new term has the capitals, separators and number of the occurrence that it replaces.
+7. A term that I gave with a small one-letter first word keeps the capital that the text gives it, as any other term does.
 
 ## Other rules
 Finding
@@ -32,5 +33,7 @@ Writing
 - A lone word in code follows the convention that more of the text's names use. In a tie it's snake case, unless the new term was given with humps.
 - A lone word in prose is joined as the new term was given.
 - A new word's own capitals, as in "API" or "GitHub", are kept in prose, and in an identifier only if the old term had an acronym there. A capital at the start of a word isn't its own, so "Python script" may become "python script".
+- A capital that was given as a one-letter first word gives no capital in code, or in a longer hyphenated name, even where a sentence could start: "T-shirt-size" becomes "top-size".
+- A term that's only one letter takes its case from the words around it when the text has a capital.
 - Small words such as "of" stay small inside a title.
 - A line break inside an occurrence is kept, unless the new term is one word.

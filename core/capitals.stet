@@ -10,9 +10,19 @@ import ./context { Context }
 import ./phrases { Phrase }
 import ./style { Join, Style }
 
+// A one-letter first word that the text has as a capital. That's a style if the term was given as
+// "e-mail", and spelling if it was given as "T-shirt".
+type Initial = style | spelling
+
+fn initial_of(parts: [Str], from: Phrase) -> Initial? {
+  if parts.size == 1 or casing.only_kind(parts[0]) is not some(:upper) { return none }
+  if casing.only_kind(from.words[0]) is some(:lower) { :style } else { :spelling }
+}
+
 pub type Capitals {
   first: Case?,
   later: Case?,
+  initial: Initial?,
   pub readonly literal: Case,  // The first word's case if it's taken at face value.
   acronyms: List<Text>,
   has_small_s: Bool,   // As in "URLs".
@@ -24,7 +34,7 @@ pub fn Capitals.read(parts: [Str], from: Phrase) -> Capitals {
   require parts.size > 0
 
   var cases = parts.map(casing.case_of), acronyms = List<Text>(), is_respelled = false
-  literal = cases[0] else if parts[0] == unicode.lower(parts[0]) { :lower } else { :upper }
+  var literal = cases[0] else if parts[0] == unicode.lower(parts[0]) { :lower } else { :upper }
   is_mixed = cases.any(case => case is some(:lower | :title))
   for at, part in parts {
     has_spelling = parts.size == from.words.size and from.has_own_capitals(at)
@@ -43,8 +53,12 @@ pub fn Capitals.read(parts: [Str], from: Phrase) -> Capitals {
     cases[1..].filter_map(case => case).first()
   }
 
+  // One capital could begin "E-MAIL" as well as "E-mail", so the later words tell which it is.
+  initial = initial_of(parts, from)
+  if initial is some(:style) and later is some(:lower) { literal = :title }
+
   has_small_s = casing.is_plural_acronym(parts[parts.size - 1])
-  Capitals { first: cases[0], later, literal, acronyms, has_small_s, is_respelled }
+  Capitals { first: cases[0], later, initial, literal, acronyms, has_small_s, is_respelled }
 }
 
 pub fn Capitals.style(self, join: Join, context: Context, to: Phrase) -> Style {
@@ -67,17 +81,26 @@ fn Capitals.first_from(self, join: Join, context: Context) -> Case {
     return if @literal is :lower { :lower } else { :title }
   }
 
+  around = @later else @case_around(join, context)
+  if around is not :lower { return around }
+  if @initial is some(:style) { return :title }
+
+  // The hyphen of "T-shirt" doesn't make it an identifier, though what's around it may.
+  is_hyphenated = @initial is some(:spelling) and join.is_hyphen()
+  is_prose = join.is_prose() or (is_hyphenated and context.join() is none and not context.is_code())
+  if is_prose and context.starts_sentence() { :title } else { :lower }
+}
+
+fn Capitals.case_around(self, join: Join, context: Context) -> Case {
   previous = context.previous_case(join)
   next = context.next_case(join)
-  if not join.is_prose() { return @later else previous else next else @literal }
+  if not join.is_prose() { return previous else next else @literal }
 
-  around = @later else match (previous, next) {
+  match (previous, next) {
     (some(:upper), some(:upper) | none) | (none, some(:upper)) => :upper
     (some(:title), some(:title)) => :title
     else => :lower
   }
-
-  if around is :lower and context.starts_sentence() { :title } else { around }
 }
 
 // One capital may begin a sentence, as in "Cat food", or be one of many, as in "Fresh Cat Food".

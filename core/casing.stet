@@ -27,6 +27,13 @@ pub fn has_own_capitals(word: Str) -> Bool {
   letters.has(:upper) and (letters.size == 1 or letters[1..].has(:upper))
 }
 
+// Returns the kind of a word's only character, not counting marks and invisible characters.
+pub fn only_kind(word: Str) -> words.Kind? {
+  [kind] = word.char_list().map(words.kind_of).filter(each => each is not :mark | :invisible)
+    else return none
+  kind
+}
+
 fn cased_letters(word: Str) -> List<words.Kind> {
   word.char_list().map(words.kind_of).filter(kind => kind is :lower | :upper)
 }

@@ -11,17 +11,18 @@ import ./words
 // The nearest word on one side, which is empty if there's none, and what stands in between.
 data Neighbor { word: Str, gap: Str }
 
-pub type Context { previous: Neighbor, next: Neighbor, has_hump: Bool }
+pub type Context { previous: Neighbor, next: Neighbor, has_hump: Bool, is_known_prose: Bool }
 
 fn is_outside_words(c: Char) -> Bool { words.kind_of(c) is :other }
 
-pub fn Context.new(text: Str, found: Occurrence) -> Context {
+pub fn Context.new(text: Str, found: Occurrence, is_known_prose: Bool) -> Context {
   (before, gap_before) = unicode.split_suffix_where(text[..found.start], is_outside_words)
   (gap_after, after) = unicode.split_prefix_where(text[found.end..], is_outside_words)
   Context {
     previous: Neighbor { word: words.last_piece(before), gap: gap_before },
     next: Neighbor { word: words.first_piece(after), gap: gap_after },
     has_hump: phrases.is_hump(text, found.start) or phrases.is_hump(text, found.end),
+    is_known_prose,
   }
 }
 
@@ -47,6 +48,7 @@ const signs_after: List<Text> = ["_", "(", "[", "/", "`", "::", "->", "=", " =",
 
 // Whether the occurrence is written as only code would be, as in "cat.name" or "feed(cat)".
 pub fn Context.is_code(self) -> Bool {
+  if @is_known_prose { return false }
   is_optional_plural = @next.gap == "(" and @next.word == "s"  // As in "cat(s)".
   signs_before.any(sign => @previous.gap.ends_with(sign))
     or (signs_after.any(sign => @next.gap.starts_with(sign)) and not is_optional_plural)

@@ -34,7 +34,7 @@ pub data Inferred { style: Style, is_guess: Bool }
 
 pub fn infer(document: Document, found: Occurrence, from: Phrase, to: Phrase) -> Inferred {
   sample = Sample.new(document.text, found)
-  context = Context.new(document.text, found)
+  context = Context.new(document.text, found, is_known_prose: document.convention is :prose)
   capitals = Capitals.read(sample.parts, from)
   shown = sample.join(document.text[found.start..found.end], from, to) else context.join()
   join = shown else document.lone_join(context, capitals.literal, to)

@@ -38,6 +38,10 @@ pub fn Style.write(self, phrase: Phrase) -> Text {
 
 pub fn Join.is_prose(self) -> Bool { self is :spaces(_) or self is :as_given }
 
+pub fn Join.is_hyphen(self) -> Bool {
+  self is :separator(separator) and separator.chars.all(phrases.is_hyphen)
+}
+
 fn Style.word(self, phrase: Phrase, at: Size) -> Text {
   word = @cased_word(phrase, at)
   if @join.is_prose() { return word }
