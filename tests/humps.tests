@@ -1,6 +1,8 @@
 // New terms that are given with humps and no separator, such as "MySQL", in place of a lone word.
 
-import rename
+import unicode
+
+import rename { Convention }
 
 import ./helpers { renamed, renaming }
 
@@ -23,4 +25,72 @@ test "by default, a new term that begins otherwise is taken for a name in code" 
   expect renamed("It runs on Windows.", [("Windows|Windows", "macOS|macOS")]) == "It runs on MacOs."
   expect renamed("for cat in cats: yield Cat, CAT", [("cat", "GuineaPig")])
     == "for guineaPig in guineaPigs: yield GuineaPig, GUINEA_PIG"
+}
+
+const old_terms: List<Text> = ["cat", "SQL", "x"]
+
+// Each has one lone word, and says whether its style is all capitals.
+const sentences: List<(Text, Bool)> = [
+  ("the cat is", false),
+  ("Cat is here.", false),
+  ("the Cat is", false),
+  ("Our Cat Guide", false),
+  ("THE CAT IS", true),
+  ("the CAT is", true),
+  ("the SQL is", false),
+  ("the sql is", false),
+  ("Done. SQL is here.", false),
+  ("THE SQL IS", true),
+  ("an X is", false),
+  ("AN X IS", true),
+]
+
+const new_terms: List<Text> = [
+  "MySQL", "GitHub", "OAuth", "IPv6", "XMLHttpRequest", "BillOfSale", "McDonald's", "ÉcoleDirecte",
+  "macOS", "iPhone", "guineaPig", "éCole",
+]
+
+fn change_to(text: Str, to: Str, convention: Convention) -> rename.Change {
+  [change] = rename.all(text, old_terms.map(from => renaming(from, to)), convention).changes
+    else panic("the lone word is changed")
+  change
+}
+
+fn begins_with_capital(text: Str) -> Bool {
+  unicode.category(text.char_list()[0]) is :uppercase_letter
+}
+
+test "with the prose convention, no lone word costs a new term a capital or adds a separator" {
+  (sentence, is_all_capitals) = each(sentences)
+  to = each(new_terms)
+  change = change_to(sentence, to, :prose)
+  expect change.after == if is_all_capitals { unicode.upper(to) } else { to }
+  expect change.is_guess
+}
+
+test "the prose convention outranks the signs of code" {
+  expect rename.all("cat/dog, `Cat`, CAT = 1", [renaming("cat", "macOS")], :prose).text
+    == "macOS/dog, `macOS`, MACOS = 1"
+}
+
+test "by default, a lone word in prose gets the new term as given, or else as in camel-case code" {
+  (sentence, is_all_capitals) = each(sentences)
+  to = each(new_terms)
+  change = change_to(sentence, to, :inferred)
+  is_alike = begins_with_capital(change.before) == begins_with_capital(to)
+  in_code = change_to(sentence, to, :camel_case).after
+  expect change.after == if is_alike and not is_all_capitals { to } else { in_code }
+  expect change.is_guess
+}
+
+test "in a longer name, a new term with humps takes the name's style" {
+  renamings = [renaming("cat", "MySQL"), renaming("line item", "MySQL")]
+  expect rename.all("CatId cat_id CAT_ID Cat-based LineItem", renamings, each(Convention.all)).text
+    == "MySqlId my_sql_id MY_SQL_ID My-sql-based MySql"
+}
+
+test "in place of a lone word in code, a new term with humps follows the convention" {
+  expect renamed("cat.name = Cat(CAT)", [("cat", "MySQL")]) == "mySql.name = MySql(MY_SQL)"
+  expect rename.all("a Cat, a cat", [renaming("cat", "MySQL")], :snake_case).text
+    == "a MySql, a my_sql"
 }
