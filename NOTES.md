@@ -14,6 +14,7 @@
 5. No occurrence is left behind, unless it lost to one that overlaps it.
 6. The new term has the capitals, separators and number of the occurrence that it replaces.
 7. A term that I gave with a small one-letter first word keeps the capital that the text gives it, as any other term does.
+8. With the prose convention, a new term that I gave with humps and no separator never loses a capital or gains a separator where it replaces a lone word.
 
 ## Other rules
 Finding
@@ -31,8 +32,8 @@ Writing
 - An old term whose plural is its singular is taken as singular, and marked as a guess if the new forms differ.
 - A replacement that equals what was there isn't listed as a change.
 - A lone word in code follows the convention that more of the text's names use. In a tie it's snake case, unless the new term was given with humps.
-- A lone word in prose is joined as the new term was given.
-- A new word's own capitals, as in "API" or "GitHub", are kept in prose, and in an identifier only if the old term had an acronym there. A capital at the start of a word isn't its own, so "Python script" may become "python script".
+- A lone word in prose is joined as the new term was given. README.md has the rule for a new term with humps, such as "MySQL". There an old acronym, as in "the URL", begins with a capital, but its style isn't all capitals unless the words around it are.
+- A new word's own capitals, as in "API" or "GitHub issue", are kept in prose, and in an identifier only if the old term had an acronym there. A capital at the start of a word isn't its own, so "Python script" may become "python script".
 - A capital that was given as a one-letter first word gives no capital in code, or in a longer hyphenated name, even where a sentence could start: "T-shirt-size" becomes "top-size".
 - A term that's only one letter takes its case from the words around it when the text has a capital.
 - Small words such as "of" stay small inside a title.

@@ -3,7 +3,6 @@
 import unicode
 
 import ./capitals { Capitals }
-import ./casing { Case }
 import ./context { Context }
 import ./conventions { Convention, Usage, identifier_join }
 import ./phrases { Phrase }
@@ -37,23 +36,31 @@ pub fn infer(document: Document, found: Occurrence, from: Phrase, to: Phrase) ->
   context = Context.new(document.text, found, is_known_prose: document.convention is :prose)
   capitals = Capitals.read(sample.parts, from)
   shown = sample.join(document.text[found.start..found.end], from, to) else context.join()
-  join = shown else document.lone_join(context, capitals.literal, to)
+  join = shown else document.lone_join(sample.parts[0], context, capitals, to)
   Inferred {
     style: capitals.style(join, context, to),
     is_guess: shown is none and to.words.size > 1,
   }
 }
 
-fn Document.lone_join(self, context: Context, case: Case, to: Phrase) -> Join {
+fn Document.lone_join(self, word: Str, context: Context, capitals: Capitals, to: Phrase) -> Join {
+  case = capitals.literal
   match @convention {
     :snake_case | :camel_case => identifier_join(@convention, case)
     :inferred if context.is_code() => identifier_join(@usage.convention(to), case)
-    :inferred | :prose => if to.gaps.has("") {
-      identifier_join(:camel_case, case)
-    } else {
-      :as_given
+    :inferred if to.has_humps() => {
+      // Nothing tells a brand such as "macOS" from a name in code such as "guineaPig". So the term
+      // is only kept as given where that would suit both.
+      is_all_capitals = capitals.style(:as_given, context, to).first is :upper
+      is_kept = begin_alike(word, to.words[0]) and not is_all_capitals
+      if is_kept { :as_given } else { identifier_join(:camel_case, case) }
     }
+    :inferred | :prose => :as_given
   }
+}
+
+fn begin_alike(a: Str, b: Str) -> Bool {
+  (words.first_kind(a), words.first_kind(b)) is (:upper, :upper) | (:lower, :lower)
 }
 
 // Returns none if the occurrence doesn't show how words are joined, as a single word doesn't.
@@ -66,7 +73,7 @@ fn Sample.join(self, whole: Str, from: Phrase, to: Phrase) -> Join? {
 
   // No one separator would turn "cart.line_item" into "cart.order_entry".
   is_mixed = @gaps == from.gaps and @gaps.any(gap => gap != @gaps[0])
-  if is_mixed and not to.has_spaces() and not to.gaps.has("") { return :as_given }
+  if is_mixed and not to.has_spaces() and not to.has_humps() { return :as_given }
 
   // When "e-mail" becomes "text message", neither "e-mail" nor "email" shows a style.
   is_prose = from.has_spaces() or to.has_spaces()

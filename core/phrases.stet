@@ -67,6 +67,9 @@ pub fn has_hump(text: Str) -> Bool {
 // A phrase with spaces is prose, so its hyphens and other punctuation belong to its spelling.
 pub fn Phrase.has_spaces(self) -> Bool { @gaps.any(gap => gap.has(' ')) }
 
+// A phrase is only split at humps if it has no separator.
+pub fn Phrase.has_humps(self) -> Bool { @gaps.has("") }
+
 // In a phrase with underscores, such as "LINE_ITEM", capitals are only a style.
 pub fn Phrase.has_own_capitals(self, at: Size) -> Bool {
   casing.has_own_capitals(@words[at]) and not @gaps.any(gap => gap.has('_'))

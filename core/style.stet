@@ -57,6 +57,9 @@ fn Style.cased_word(self, phrase: Phrase, at: Size) -> Text {
     return "{case.write(word.trim_suffix("s"))}s"
   }
 
+  // In prose, the humps of "macOS" are one word's spelling.
+  if @join is :as_given and phrase.has_humps() { return word }
+
   // A name in camel case begins with a small letter, even if that's part of an acronym.
   if case is :lower and @join is :humps { return case.write(word) }
   key = words.key_of(word)
