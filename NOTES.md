@@ -1,10 +1,7 @@
 # Notes
 
 ## Open questions
-- Should "a" and "an" follow the new term? The spec speaks only of the term, so "a line item" becomes "a order entry". The same goes for a plural's apostrophe, as in "mice'".
-- Is "lineitem" a spelling of "line item"? It's taken to be one, since table and package names are written so. The price is that "car pet" also finds "carpet".
-- Are "line.item" and "line/item" spellings too? They're taken to be, for keys and paths, though the first may be a field of a variable called `line`.
-- Is the "n" of an escape part of the next word? It is, so "cat" isn't found in `"\ncat"`. Otherwise "able" would be found in `C:\table`.
+- Is an old term with a hump, such as "GitHub", a lone word under the prose convention? It's taken not to be, since it can't be told from "LineItem". So "GitHub" becomes "MySql" and not "MySQL", and that isn't marked as a guess.
 
 ## Rules that must always hold
 1. Nothing in my text changes except what the preview shows, and all that it shows is done.
@@ -20,6 +17,8 @@
 Finding
 - A word ends at a character that's no letter or digit, at a hump, between a letter and a digit, and between scripts with and without case. Chinese or Thai isn't split further.
 - "can't" and "o'clock" are one word each. "cat's" holds the word "cat", but not the word "s".
+- The letter of an escape is part of the next word.
+- "lineitem", "line.item" and "line/item" are spellings of "line item".
 - Case and the encoding of accents are ignored, but accents aren't. Invisible characters are ignored, and those inside an occurrence go with it.
 - A one-word term is found across a hump, so "username" finds "userName", but never across a separator.
 - A term's words may be joined by spaces, underscores, one hyphen, dot or slash, or one line break, which may be inside a comment that's marked by `//`, `#`, `--`, `>` or an indented `*`.
@@ -29,6 +28,7 @@ Finding
 - If "login" and "log in" are both renamed, the text "login" belongs to the first.
 
 Writing
+- Only the term is rewritten, and not an "a", "an" or apostrophe beside it.
 - An old term whose plural is its singular is taken as singular, and marked as a guess if the new forms differ.
 - A replacement that equals what was there isn't listed as a change.
 - A lone word in code follows the convention that more of the text's names use. In a tie it's snake case, unless the new term was given with humps.
