@@ -113,34 +113,57 @@ pub fn is_edge(text: Str, at: Size) -> Bool {
   if not text.is_boundary(at) { return false }
   before = text[..at]
   after = text[at..]
-  previous = last_char(before) else return true
-  next = first_char(after) else return true
+  last = last_char(before) else return true
+  first = first_char(after) else return true
 
   // These come first, so that a long run of marks and invisible characters is only read at its
   // ends.
-  if is_invisible(previous) and is_invisible(next) { return false }
-  if starts_with_mark(after) { return false }
+  if is_invisible(last) and is_invisible(first) { return false }
+  var stem = before, ending = after
+  next = next_visible(edit ending) else return true
+  if kind_of(next) is :mark { return false }
 
-  if is_apostrophe(next) { return not is_one_word(before, after[next.utf8_size()..]) }
-  if is_apostrophe(previous) {
-    stem = before[..at - previous.utf8_size()]
-    return not is_one_word(stem, after) and not is_contraction(stem, after)
-  }
-
-  match (last_kind(before), first_kind(after)) {
+  match (last_kind(before), kind_of(next)) {
     (:lower, :lower) | (:upper, :lower) | (:caseless, :caseless) | (:digit, :digit) => false
     (:upper, :upper) => starts_word_after_acronym(after)
+    (_, :other) if is_apostrophe(next) => not is_one_word(before, ending)
+    (:other, _) if next_visible_back(edit stem) is some(c) and is_apostrophe(c) =>
+      not is_one_word(stem, after) and not is_contraction(stem, after)
     else => true
   }
 }
 
-fn starts_with_mark(text: Str) -> Bool {
-  var rest = text
-  while rest.next_char() is some(c) {
-    if not is_invisible(c) { return kind_of(c) is :mark }
+// Removes the first character that isn't invisible, and returns it.
+fn next_visible(edit text: Str) -> Char? {
+  while text.next_char() is some(c) {
+    if not is_invisible(c) { return c }
   }
 
-  false
+  none
+}
+
+fn next_visible_back(edit text: Str) -> Char? {
+  while text.next_back() is some(c) {
+    if not is_invisible(c) { return c }
+  }
+
+  none
+}
+
+fn starts_with_mark(text: Str) -> Bool {
+  var rest = text
+  next_visible(edit rest) is some(c) and kind_of(c) is :mark
+}
+
+// Returns what follows some ASCII letters, if the text starts with them in any case. A letter with
+// an accent is another letter.
+fn strip_letters(text: Str, small_letters: Str) -> Str? {
+  var rest = text
+  for letter in small_letters.chars {
+    if (try next_visible(edit rest)).lower_ascii() != letter { return none }
+  }
+
+  if starts_with_mark(rest) { none } else { rest }
 }
 
 // Returns the first edge after `start`.
@@ -171,11 +194,13 @@ pub fn last_piece(text: Str) -> Str {
 pub fn starts_word_after_acronym(text: Str) -> Bool {
   var rest = text
   _ = next_kind(edit rest)
+  rest = unicode.split_prefix_where(rest, c => kind_of(c) is :mark | :invisible).1
   if first_kind(rest) is not :lower { return false }
-  after_s = rest.strip_prefix("s") else return true
+  after_s = strip_letters(rest, "s") else return true
   match first_kind(after_s) {
     :lower => true
-    :upper => text.starts_with("Is") or text.starts_with("As")  // As in "URLIsValid".
+    // As in "URLIsValid".
+    :upper => strip_letters(text, "is") is not none or strip_letters(text, "as") is not none
     else => false
   }
 }
@@ -183,7 +208,7 @@ pub fn starts_word_after_acronym(text: Str) -> Bool {
 // Whether an apostrophe between these texts is in the middle of a word, as in "can't" or "o'clock".
 fn is_one_word(stem: Str, ending: Str) -> Bool {
   var rest = stem
-  match rest.next_back() {
+  match next_visible_back(edit rest) {
     some('n' | 'N') => starts_with_word(ending, "t")
     some('o' | 'O') => last_kind(rest) is :other and first_kind(ending) is :lower | :upper
     else => false
@@ -199,8 +224,7 @@ fn is_contraction(stem: Str, ending: Str) -> Bool {
 }
 
 fn starts_with_word(text: Str, word: Str) -> Bool {
-  start = text.first_bytes(word.size)
-  start.bytes.equals_no_case_ascii(word) and first_kind(text[start.size..]) is not :lower | :upper
+  strip_letters(text, word) is some(rest) and first_kind(rest) is not :lower | :upper
 }
 
 // Returns what a piece is compared by, which ignores its case, how its accents are encoded, the

@@ -63,3 +63,30 @@ test "a key ignores case and encoding, but not accents" {
 test "any text is the sum of its pieces" (text: Text) {
   expect marked(text).replace("|", "") == text.replace("|", "")
 }
+
+// These have all the places where particular letters decide an edge.
+const lettered: List<Text> = [
+  "can't CAN’T can'tx",
+  "o'clock zoo'cat",
+  "cat's we’ll we'llx f'cat' 's'",
+  "URLs URLsFor URLIsValid URLAsText PDFAsset",
+]
+
+test "an invisible character neither makes an edge nor hides one" {
+  text = each(lettered)
+  for at in 0..=text.size {
+    if not text.is_boundary(at) { continue }
+    hidden = marked("{text[..at]}\u{ad}{text[at..]}")
+    expect hidden.replace("\u{ad}", "").replace("||", "|").trim_chars("|") == marked(text)
+  }
+}
+
+test "the encoding of an accent doesn't move an edge" {
+  accent = each("\u{301}", "\u{307}")
+  text = each(lettered)
+  for at in 1..=text.size {
+    if not text[at - 1].is_letter() { continue }
+    accented = "{text[..at]}{accent}{text[at..]}"
+    expect unicode.nfc(marked(accented)) == marked(unicode.nfc(accented))
+  }
+}

@@ -12,6 +12,11 @@ test "a term is never matched inside a longer word" {
   expect renamed("a can can't", [("can", "tin")]) == "a tin can't"
 }
 
+test "a soft hyphen doesn't make a word of part of one" {
+  text = "can\u{ad}'t, can'\u{ad}t, cat'\u{ad}s, URL\u{ad}s"
+  expect renamed(text, [("can", "tin"), ("s", "z"), ("UR", "EU")]) == text
+}
+
 test "two terms can be swapped" {
   expect renamed("cats chase a dog", [("cat", "dog"), ("dog", "cat")]) == "dogs chase a cat"
 }
