@@ -18,6 +18,10 @@ test "a dot or a slash may join a term's words, even in a field or a path" {
     == "x = cart.row, cart/row"
 }
 
+test "an acronym that ends a title is taken for one in a sentence" {
+  expect renamed("Change Your URL", [("URL", "web link")]) == "Change Your web link"
+}
+
 test "the letter of an escape is part of the next word" {
   text = `"\ncat" C:\table`
   expect renamed(text, [("cat", "dog"), ("able", "fit")]) == text
