@@ -14,7 +14,7 @@ import ./style { Join, Style }
 // "e-mail", and spelling if it was given as "T-shirt".
 type Initial = style | spelling
 
-fn initial_of(parts: [Str], from: Phrase) -> Initial? {
+fn initial_of(parts: [Text], from: Phrase) -> Initial? {
   if parts.size == 1 or casing.only_kind(parts[0]) is not some(:upper) { return none }
   if casing.only_kind(from.words[0]) is some(:lower) { :style } else { :spelling }
 }
@@ -30,7 +30,7 @@ pub type Capitals {
 }
 
 // `parts` are the occurrence's words, of which some may be run together.
-pub fn Capitals.read(parts: [Str], from: Phrase) -> Capitals {
+pub fn Capitals.read(parts: [Text], from: Phrase) -> Capitals {
   require parts.size > 0
 
   var cases = parts.map(casing.case_of), acronyms = List<Text>(), is_respelled = false

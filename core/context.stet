@@ -8,19 +8,19 @@ import ./search { Occurrence }
 import ./style { Join }
 import ./words
 
-// The nearest word on one side, which is empty if there's none, and what stands in between.
-data Neighbor { word: Str, gap: Str }
+// The nearest word on one side, which is empty if there's none, and what's visible in between.
+data Neighbor { word: Str, gap: Text }
 
 pub type Context { previous: Neighbor, next: Neighbor, has_hump: Bool, is_known_prose: Bool }
 
-fn is_outside_words(c: Char) -> Bool { words.kind_of(c) is :other }
+fn is_outside_words(c: Char) -> Bool { words.kind_of(c) is :other | :invisible }
 
 pub fn Context.new(text: Str, found: Occurrence, is_known_prose: Bool) -> Context {
   (before, gap_before) = unicode.split_suffix_where(text[..found.start], is_outside_words)
   (gap_after, after) = unicode.split_prefix_where(text[found.end..], is_outside_words)
   Context {
-    previous: Neighbor { word: words.last_piece(before), gap: gap_before },
-    next: Neighbor { word: words.first_piece(after), gap: gap_after },
+    previous: Neighbor { word: words.last_piece(before), gap: words.visible(gap_before) },
+    next: Neighbor { word: words.first_piece(after), gap: words.visible(gap_after) },
     has_hump: phrases.is_hump(text, found.start) or phrases.is_hump(text, found.end),
     is_known_prose,
   }

@@ -10,18 +10,18 @@ import ./search { Occurrence }
 import ./style { Join, Style }
 import ./words
 
-// An occurrence, cut where the text shows the breaks between its words.
-type Sample { parts: List<Str>, gaps: List<Text> } where parts.size == gaps.size + 1
+// What's visible of an occurrence, cut where the text shows the breaks between its words.
+type Sample { parts: List<Text>, gaps: List<Text> } where parts.size == gaps.size + 1
 
 fn Sample.new(text: Str, found: Occurrence) -> Sample {
-  var parts = List<Str>(), gaps = List<Text>(), start = found.start
+  var parts = List<Text>(), gaps = List<Text>(), start = found.start
   for gap in found.gaps {
-    parts.push(text[start..gap.start])
+    parts.push(words.visible(text[start..gap.start]))
     gaps.push(words.visible(text[gap.start..gap.end]))
     start = gap.end
   }
 
-  parts.push(text[start..found.end])
+  parts.push(words.visible(text[start..found.end]))
   Sample { parts, gaps }
 }
 

@@ -176,8 +176,10 @@ fn straddles_identifiers(text: Str, span: Span, gaps: [Span]) -> Bool {
 
 // Whether a hump or underscores join two words at this position.
 fn is_glued(text: Str, at: Size) -> Bool {
-  before = text[..at].trim_end_chars("_")
-  after = text[at..].trim_start_chars("_")
-  if before.size + after.size == text.size { return phrases.is_hump(text, at) }
+  (before, glue_before) = unicode.split_suffix_where(text[..at], is_in_glue)
+  (glue_after, after) = unicode.split_prefix_where(text[at..], is_in_glue)
+  if not glue_before.has('_') and not glue_after.has('_') { return phrases.is_hump(text, at) }
   words.last_kind(before) is not :other and words.first_kind(after) is not :other
 }
+
+fn is_in_glue(c: Char) -> Bool { c == '_' or words.is_invisible(c) }
