@@ -8,6 +8,7 @@ import ./core/inference { Document }
 import ./core/overlaps
 import ./core/phrases { Phrase }
 import ./core/search { Index }
+import ./core/wholeness
 import ./core/words
 
 // If a term has no plural of its own, give the singular twice.
@@ -193,7 +194,7 @@ spec fn are_in_order(changes: [Change]) -> Bool {
 spec fn replaces_whole_words(change: Change, original: [u8]) -> Bool {
   change.start < change.end <= original.size
     and change.before == original[change.start..change.end]
-    and words.is_whole(original, change.start, change.end)
+    and wholeness.is_whole(original, change.start, change.end)
 }
 
 spec fn edited(original: [u8], changes: [Change]) -> [u8] {

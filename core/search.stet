@@ -6,6 +6,7 @@
 import unicode
 
 import ./phrases { Phrase }
+import ./wholeness
 import ./words
 
 // The bytes of a text from `start` up to but not including `end`.
@@ -56,7 +57,7 @@ fn spelling_of(phrase: Phrase, position: Size, key_of: fn(Str) -> Text) -> Spell
 }
 
 pub fn Index.find_all(self, text: Str) -> List<Occurrence> {
-  claim every each in result { words.is_whole(text, each.start, each.end) }
+  claim every each in result { wholeness.is_whole(text, each.start, each.end) }
 
   var found = List<Occurrence>(), start: Size = 0
   while start < text.size {
@@ -70,7 +71,7 @@ pub fn Index.find_all(self, text: Str) -> List<Occurrence> {
 // Reads one piece after another, for as long as some key begins with what has been read.
 fn Index.find_at(self, text: Str, start: Size) -> List<Occurrence> {
   claim every each in result {
-    each.start == start and not words.is_inside_word(text, each.end)
+    each.start == start and not wholeness.is_inside_word(text, each.end)
   }
 
   var found = List<Occurrence>(), key = "", joints = List<Joint>(), at = start

@@ -5,6 +5,11 @@
 
 import unicode
 
+import ./wholeness {
+  after_base, char_at, first_base, is_base, is_capital, is_caseless, is_digit, is_inside_word,
+  is_mark, is_small, last_base,
+}
+
 // A mark, such as an accent, belongs to the character before it. An invisible character, such as a
 // soft hyphen, neither makes an edge nor hides one.
 pub type Kind = upper | lower | caseless | digit | mark | invisible | other
@@ -12,6 +17,10 @@ pub type Kind = upper | lower | caseless | digit | mark | invisible | other
 const zero_width_space: Char = '\u{200b}'
 
 pub fn kind_of(c: Char) -> Kind {
+  claim (result is :lower) == is_small(c) and (result is :upper) == is_capital(c)
+  claim (result is :caseless) == is_caseless(c) and (result is :digit) == is_digit(c)
+  claim (result is :mark) == is_mark(c) and (result is :mark | :invisible) != is_base(c)
+
   match c {
     'a'..='z' => :lower
     'A'..='Z' => :upper
@@ -31,15 +40,6 @@ pub fn kind_of(c: Char) -> Kind {
   }
 }
 
-spec fn ascii_kind(byte: u8) -> Kind {
-  match byte {
-    'a'..='z' => :lower
-    'A'..='Z' => :upper
-    '0'..='9' => :digit
-    else => :other
-  }
-}
-
 pub fn first_char(text: Str) -> Char? {
   var rest = text
   rest.next_char()
@@ -52,12 +52,12 @@ pub fn last_char(text: Str) -> Char? {
 
 // Removes the first character that's neither a mark nor invisible, and returns its kind.
 fn next_kind(edit text: Str) -> Kind {
-  spec all = (old text).bytes
-
-  claim if all.size == 0 { result is :other }
-  claim if all.size > 0 and all[0] <= 0x7f { result == ascii_kind(all[0]) and text == all[1..] }
+  claim result == kind_or_other(first_base(old text))
+  claim text == after_base(old text)
 
   while text.next_char() is some(c) {
+    invariant first_base(text) == first_base(old text) and after_base(text) == after_base(old text)
+
     kind = kind_of(c)
     if kind is not :mark | :invisible { return kind }
   }
@@ -66,18 +66,19 @@ fn next_kind(edit text: Str) -> Kind {
 }
 
 pub fn first_kind(text: Str) -> Kind {
-  claim if text.size == 0 { result is :other }
-  claim if text.size > 0 and text[0] <= 0x7f { result == ascii_kind(text[0]) }
+  claim result == kind_or_other(first_base(text))
 
   var rest = text
   next_kind(edit rest)
 }
 
 pub fn last_kind(text: Str) -> Kind {
-  claim if text.bytes.last() is some(last) and last <= 0x7f { result == ascii_kind(last) }
+  claim result == kind_or_other(last_base(text))
 
   var rest = text
   while rest.next_back() is some(c) {
+    invariant last_base(rest) == last_base(text)
+
     kind = kind_of(c)
     if kind is not :mark | :invisible { return kind }
   }
@@ -92,20 +93,6 @@ pub fn is_invisible(c: Char) -> Bool { kind_of(c) is :invisible }
 pub fn visible(text: Str) -> Text {
   if text.bytes.is_ascii() { return text }
   Text.from_chars(text.char_list().filter(c => not is_invisible(c)))
-}
-
-// Says what's inside a word without the rules below, but only for ASCII: a small letter after any
-// letter, a digit after a digit, or a capital after a capital, unless a word may begin with it.
-pub spec fn is_inside_word(text: [u8], at: Int) -> Bool {
-  if not (0 < at < text.size) { return false }
-  may_begin_word = at + 1 < text.size and (text[at + 1] is 'a'..='z' or text[at + 1] > 0x7f)
-  (text[at - 1] is 'a'..='z' | 'A'..='Z' and text[at] is 'a'..='z')
-    or (text[at - 1] is '0'..='9' and text[at] is '0'..='9')
-    or (text[at - 1] is 'A'..='Z' and text[at] is 'A'..='Z' and not may_begin_word)
-}
-
-pub spec fn is_whole(text: [u8], start: Int, end: Int) -> Bool {
-  not is_inside_word(text, start) and not is_inside_word(text, end)
 }
 
 pub fn is_edge(text: Str, at: Size) -> Bool {
@@ -136,6 +123,9 @@ pub fn is_edge(text: Str, at: Size) -> Bool {
 
 // Removes the first character that isn't invisible, and returns it.
 fn next_visible(edit text: Str) -> Char? {
+  claim if char_at(old text, 0) is some(c) and is_mark(c) { result == c }
+  claim if not (result is some(c) and is_mark(c)) { result == first_base(old text) }
+
   while text.next_char() is some(c) {
     if not is_invisible(c) { return c }
   }
@@ -193,10 +183,12 @@ pub fn last_piece(text: Str) -> Str {
 
 // In "HTTPServer" the last capital begins a word, but in "URLs" it doesn't.
 pub fn starts_word_after_acronym(text: Str) -> Bool {
+  claim if result { first_base(after_base(text)) is some(c) and is_small(c) }
+
   var rest = text
   _ = next_kind(edit rest)
-  rest = unicode.split_prefix_where(rest, c => kind_of(c) is :mark | :invisible).1
   if first_kind(rest) is not :lower { return false }
+  rest = unicode.split_prefix_where(rest, c => kind_of(c) is :mark | :invisible).1
   after_s = strip_letters(rest, "s") else return true
   match first_kind(after_s) {
     :lower => true
@@ -233,4 +225,8 @@ fn starts_with_word(text: Str, word: Str) -> Bool {
 pub fn key_of(piece: Str) -> Text {
   if piece.bytes.is_ascii() { return piece.lower_ascii() }
   visible(unicode.nfd(unicode.fold_full(unicode.nfd(piece)))).replace("’", "'")
+}
+
+spec fn kind_or_other(base: Char?) -> Kind {
+  if base is some(c) { kind_of(c) } else { :other }
 }
