@@ -2,6 +2,9 @@
 
 pub module
 
+must not panic
+must terminate
+
 import ./core/conventions { Usage }
 import ./core/excerpts { Position }
 import ./core/inference { Document }
@@ -77,11 +80,17 @@ type Rule { from: Phrase, to: Phrase, renaming: Size, number: Number, is_number_
 
 // Renamings that have been checked and indexed, for use on many texts.
 pub type Renamer { rules: List<Rule>, index: Index }
+  claim @index.phrases.size == @rules.size
+  claim every at, rule in @rules { @index.phrases[at] == rule.from }
 
 pub fn Renamer.new(renamings: [Renaming]) -> Renamer fails Problem {
   var by_words = Map<List<Text>, Rule>()
   for position, renaming in renamings {
+    invariant every _, rule in by_words { rule.renaming < renamings.size }
+
     for number in Number.all {
+      invariant every _, rule in by_words { rule.renaming < renamings.size }
+
       rule = Rule {
         from: renaming.from.phrase(number),
         to: renaming.to.phrase(number),
@@ -128,10 +137,12 @@ fn Renamer.changes_to(self, text: Str, convention: Convention) -> List<Change> {
   claim every change in result { replaces_whole_words(change, text) }
 
   document = Document { text, convention, usage: Usage.of(text) }
-  var changes = List<Change>(), position = Position {}, passed: Size = 0
+  var changes = List<Change>(), position = Position {}
   winners = overlaps.winners(@index.find_all(text), text.size)
   for at, found in winners {
     invariant if changes.last() is some(last) { at > 0 and last.end <= winners[at - 1].end }
+    invariant position.is_in(text)
+      and position.offset <= if at > 0 { winners[at - 1].end } else { 0 }
 
     rule = @rules[found.phrase]
     before = text[found.start..found.end]
@@ -141,8 +152,7 @@ fn Renamer.changes_to(self, text: Str, convention: Convention) -> List<Change> {
     inferred = inference.infer(document, found, rule.from, rule.to)
     after = inferred.style.write(rule.to)
     if after == before { continue }
-    position.advance(text[passed..found.start])
-    passed = found.start
+    position.advance(text, found.start)
     changes.push(Change {
       start: found.start,
       end: found.end,
@@ -162,6 +172,8 @@ fn Renamer.changes_to(self, text: Str, convention: Convention) -> List<Change> {
 }
 
 fn splice(text: Str, changes: [Change]) -> Text {
+  proved require are_in_order(changes),
+    every change in changes { replaces_whole_words(change, text) }
   claim result == edited(text, changes)
 
   var spliced = "", done: Size = 0
@@ -193,6 +205,8 @@ spec fn are_in_order(changes: [Change]) -> Bool {
 
 spec fn replaces_whole_words(change: Change, original: [u8]) -> Bool {
   change.start < change.end <= original.size
+    and original.is_boundary(change.start)
+    and original.is_boundary(change.end)
     and change.before == original[change.start..change.end]
     and wholeness.is_whole(original, change.start, change.end)
 }

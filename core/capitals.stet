@@ -15,6 +15,8 @@ import ./style { Join, Style }
 type Initial = style | spelling
 
 fn initial_of(parts: [Text], from: Phrase) -> Initial? {
+  require parts.size > 0
+
   if parts.size == 1 or casing.only_kind(parts[0]) is not some(:upper) { return none }
   if casing.only_kind(from.words[0]) is some(:lower) { :style } else { :spelling }
 }

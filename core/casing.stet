@@ -46,7 +46,8 @@ pub fn Case.write(self, word: Str) -> Text {
       first = words.first_char(word) else return ""
 
       // The word is lowered as a whole, since that's what tells a final sigma from another.
-      rest = unicode.lower(word)[unicode.lower(word[..first.utf8_size()]).size..]
+      lowered = unicode.lower(word)
+      rest = lowered[lowered.first_chars(unicode.lower("{first}").char_count()).size..]
       "{unicode.title_char(first)}{rest}"
     }
   }

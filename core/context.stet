@@ -16,6 +16,8 @@ pub type Context { previous: Neighbor, next: Neighbor, has_hump: Bool, is_known_
 fn is_outside_words(c: Char) -> Bool { words.kind_of(c) is :other | :invisible }
 
 pub fn Context.new(text: Str, found: Occurrence, is_known_prose: Bool) -> Context {
+  proved require found.is_in(text)
+
   (before, gap_before) = unicode.split_suffix_where(text[..found.start], is_outside_words)
   (gap_after, after) = unicode.split_prefix_where(text[found.end..], is_outside_words)
   Context {

@@ -8,10 +8,19 @@ import ./search
 // the preview of a minified file quadratic in size.
 const width = 30
 
-// Both count from 1, and a column counts characters. Lines end at a line feed.
-pub data Position { line: Int = 1, column: Int = 1 }
+// Lines and columns count from 1, and a column counts characters. Lines end at a line feed.
+pub data Position { offset: Size = 0, line: Int = 1, column: Int = 1 }
 
-pub fn Position.advance(edit self, passed: Str) {
+pub spec fn Position.is_in(self, text: [u8]) -> Bool {
+  text.is_boundary(@offset) and 1 <= @line <= @offset + 1 and 1 <= @column <= @offset + 1
+}
+
+pub fn Position.advance(edit self, text: Str, offset: Size) {
+  proved require @is_in(text), @offset <= offset, text.is_boundary(offset)
+  claim @is_in(text) and @offset == offset
+
+  passed = text[@offset..offset]
+  @offset = offset
   (earlier_lines, last_line) = passed.cut_last('\n')
   if last_line is some(line) {
     @line += earlier_lines.count("\n") + 1
@@ -25,6 +34,8 @@ pub fn Position.advance(edit self, passed: Str) {
 pub fn leading(before: Str) -> Str {
   var rest = before
   for _ in 0..width {
+    invariant before.is_boundary(rest.size) and rest == before.bytes[..rest.size]
+
     var shorter = rest
     if shorter.next_back() is some(c) and not search.is_line_break(c) {
       rest = shorter

@@ -14,8 +14,13 @@ import ./words
 type Sample { parts: List<Text>, gaps: List<Text> } where parts.size == gaps.size + 1
 
 fn Sample.new(text: Str, found: Occurrence) -> Sample {
+  proved require found.is_in(text)
+  claim result.gaps.size == found.gaps.size
+
   var parts = List<Text>(), gaps = List<Text>(), start = found.start
-  for gap in found.gaps {
+  for at, gap in found.gaps {
+    invariant start == if at == 0 { found.start } else { found.gaps[at - 1].end }
+
     parts.push(words.visible(text[start..gap.start]))
     gaps.push(words.visible(text[gap.start..gap.end]))
     start = gap.end
@@ -32,6 +37,8 @@ pub data Document { text: Str, convention: Convention, usage: Usage }
 pub data Inferred { style: Style, is_guess: Bool }
 
 pub fn infer(document: Document, found: Occurrence, from: Phrase, to: Phrase) -> Inferred {
+  proved require found.is_in(document.text), found.word_count == from.words.size
+
   sample = Sample.new(document.text, found)
   context = Context.new(document.text, found, is_known_prose: document.convention is :prose)
   capitals = Capitals.read(sample.parts, from)
@@ -65,6 +72,8 @@ fn begin_alike(a: Str, b: Str) -> Bool {
 
 // Returns none if the occurrence doesn't show how words are joined, as a single word doesn't.
 fn Sample.join(self, whole: Str, from: Phrase, to: Phrase) -> Join? {
+  proved require @gaps.size <= from.gaps.size
+
   if @gaps.any(gap => gap.chars.any(c => c.is_space())) {
     return :spaces(
       @gaps.map(gap => Text(if gap.has('\n') or unicode.trim(gap).is_empty() { gap } else { " " }))

@@ -5,6 +5,7 @@ import ./search { Occurrence }
 // Returns the winners in the order of the text. The term with more words wins, then the one that
 // begins first, and then the longer one. An occurrence that has lost doesn't block any other.
 pub fn winners(found: [Occurrence], text_size: Size) -> List<Occurrence> {
+  proved require every each in found { each.end <= text_size }
   claim every winner in result { found.has(winner) }
   claim every at in 1..result.size { result[at - 1].end <= result[at].start }
 

@@ -19,8 +19,10 @@ pub fn parse(text: Str) -> Phrase? {
 
   var rest = unicode.trim(text), found = List<Text>(), gaps = List<Text>()
   loop {
+    decreases rest.size
+
     (word, after_word) = unicode.split_prefix_where(rest, c => not is_separator(c))
-    if words.key_of(word).is_empty() { return none }
+    if word.is_empty() or words.key_of(word).is_empty() { return none }
     found.push(word)
     if after_word.is_empty() { break }
     (gap, after_gap) = unicode.split_prefix_where(after_word, is_separator)
@@ -72,5 +74,7 @@ pub fn Phrase.has_humps(self) -> Bool { @gaps.has("") }
 
 // In a phrase with underscores, such as "LINE_ITEM", capitals are only a style.
 pub fn Phrase.has_own_capitals(self, at: Size) -> Bool {
+  require at < @words.size
+
   casing.has_own_capitals(@words[at]) and not @gaps.any(gap => gap.has('_'))
 }

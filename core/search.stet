@@ -20,8 +20,30 @@ pub data Occurrence {
   gaps: List<Span>,  // Where the text shows that one of those words ends and the next begins.
 } where start < end
 
+// Whether the occurrence and its gaps can be cut from the text, one after another.
+pub spec fn Occurrence.is_in(self, text: [u8]) -> Bool {
+  text.is_boundary(@start)
+    and text.is_boundary(@end)
+    and @gaps.size < @word_count
+    and are_in(@gaps, text, @start, @end)
+}
+
+spec fn are_in(gaps: [Span], text: [u8], start: Int, end: Int) -> Bool {
+  every at, gap in gaps {
+    gap.is_in(text)
+      and start <= gap.start
+      and gap.end <= end
+      and (at == 0 or gaps[at - 1].end <= gap.start)
+  }
+}
+
+spec fn Span.is_in(self, text: [u8]) -> Bool { text.is_boundary(@start) and text.is_boundary(@end) }
+
 // A phrase, as it's looked up. `key` is its words' keys, run together.
 type Spelling { key: Text, breaks: List<Break>, phrase: Size }
+  claim every i in 0..@breaks.size {
+    every j in 0..i { @breaks[j].offset <= @breaks[i].offset }
+  }
 
 // A phrase has `gap` after the first `offset` bytes of its key.
 type Break { offset: Size, gap: Text }
@@ -29,26 +51,57 @@ type Break { offset: Size, gap: Text }
 // A text has an edge, and perhaps separators, after the first `offset` bytes of a key.
 type Joint { offset: Size, gap: Span }
 
+// Whether the joints are in order, both in the text and in the key.
+spec fn are_joints_of(joints: [Joint], text: [u8], start: Int, end: Int) -> Bool {
+  every at, joint in joints {
+    joint.gap.is_in(text)
+      and start <= joint.gap.start
+      and joint.gap.end <= end
+      and (at == 0
+        or (joints[at - 1].gap.end <= joint.gap.start and joints[at - 1].offset < joint.offset))
+  }
+}
+
 // The spellings are sorted by key.
-pub type Index { spellings: List<Spelling> }
+pub type Index { spellings: List<Spelling>, pub readonly phrases: ProofOnly<List<Phrase>> }
+  claim every spelling in @spellings { spelling.is_of(@phrases) }
+
+spec fn Spelling.is_of(self, all: [Phrase]) -> Bool {
+  @phrase < all.size and @breaks.size == all[@phrase].gaps.size
+}
+
+pub spec fn Occurrence.is_of(self, all: [Phrase]) -> Bool {
+  @phrase < all.size and @word_count == all[@phrase].words.size
+}
 
 pub fn Index.new(all: [Phrase]) -> Index {
+  claim result.phrases == all
+
   exact = List.filled_by(all.size, at => spelling_of(all[at], at, words.key_of))
 
   // An identifier leaves out the apostrophe of "driver's license". But "well" isn't "we'll".
   var spellings = exact
   for at, phrase in all {
+    invariant every spelling in spellings { spelling.is_of(all) }
+
     bare = spelling_of(phrase, at, word => words.key_of(word).replace("'", ""))
     if phrase.words.size > 1 and bare.key != exact[at].key { spellings.push(bare) }
   }
 
   spellings.sort_by(spelling => spelling.key[..])
-  Index { spellings }
+  Index { spellings, phrases: proof_only(all) }
 }
 
 fn spelling_of(phrase: Phrase, position: Size, key_of: fn(Str) -> Text) -> Spelling {
+  claim result.phrase == position and result.breaks.size == phrase.gaps.size
+
   var key = key_of(phrase.words[0]), breaks = List<Break>()
   for at, gap in phrase.gaps {
+    invariant every each in breaks { each.offset <= key.size }
+    invariant every i in 0..breaks.size {
+      every j in 0..i { breaks[j].offset <= breaks[i].offset }
+    }
+
     breaks.push(Break { offset: key.size, gap })
     key.add(key_of(phrase.words[at + 1]))
   }
@@ -58,9 +111,12 @@ fn spelling_of(phrase: Phrase, position: Size, key_of: fn(Str) -> Text) -> Spell
 
 pub fn Index.find_all(self, text: Str) -> List<Occurrence> {
   claim every each in result { wholeness.is_whole(text, each.start, each.end) }
+  claim every each in result { each.is_in(text) and each.is_of(@phrases) }
 
   var found = List<Occurrence>(), start: Size = 0
   while start < text.size {
+    invariant text.is_boundary(start)
+
     found.append(@find_at(text, start))
     start = words.piece_end(text, start)
   }
@@ -70,12 +126,18 @@ pub fn Index.find_all(self, text: Str) -> List<Occurrence> {
 
 // Reads one piece after another, for as long as some key begins with what has been read.
 fn Index.find_at(self, text: Str, start: Size) -> List<Occurrence> {
+  proved require text.is_boundary(start)
+  claim every each in result { each.is_in(text) and each.is_of(@phrases) }
   claim every each in result {
     each.start == start and not wholeness.is_inside_word(text, each.end)
   }
 
   var found = List<Occurrence>(), key = "", joints = List<Joint>(), at = start
   while at < text.size {
+    decreases text.size - at
+    invariant start <= at and text.is_boundary(at) and are_joints_of(joints, text, start, at)
+    invariant every joint in joints { joint.offset <= key.size }
+
     end = words.piece_end(text, at)
     piece = words.key_of(text[at..end])
     key.add(piece)
@@ -95,6 +157,8 @@ fn Index.find_at(self, text: Str, start: Size) -> List<Occurrence> {
 // Measures the separators that a text starts with. After a line break, they may include the margin
 // of a comment.
 fn gap_size(text: Str) -> Size {
+  claim text.is_boundary(result)
+
   separators = unicode.split_prefix_where(text, is_in_gap).0
   if not separators.has('\n') { return separators.size }
   unicode.split_prefix_where(text, c => is_in_gap(c) or c is '#' | '*' | '>').0.size
@@ -105,17 +169,43 @@ fn is_in_gap(c: Char) -> Bool { phrases.is_separator(c) or words.is_invisible(c)
 // Chooses among phrases that have the same letters. One whose words all show comes first, so that
 // "login" isn't taken for "log in" when both are being renamed.
 fn best_fit(spellings: [Spelling], text: Str, span: Span, joints: [Joint]) -> Occurrence? {
-  claim if result is some(fit) { fit.start == span.start and fit.end == span.end }
+  proved require span.start < span.end,
+    span.is_in(text),
+    are_joints_of(joints, text, span.start, span.end)
+  claim if result is some(fit) {
+    fit.start == span.start and fit.end == span.end and fit.is_in(text)
+  }
 
-  fits = spellings.filter_map(spelling => spelling.fit(text, span, joints))
+  claim if result is some(fit) {
+    any spelling in spellings {
+      fit.phrase == spelling.phrase and fit.word_count == spelling.breaks.size + 1
+    }
+  }
+
+  var fits = List<Occurrence>()
+  for spelling in spellings {
+    if spelling.fit(text, span, joints) is some(fit) { fits.push(fit) }
+  }
+
   fits.min_by(fit => (fit.gaps.size + 1 < fit.word_count, -fit.word_count))
 }
 
 fn Spelling.fit(self, text: Str, span: Span, joints: [Joint]) -> Occurrence? {
-  claim if result is some(fit) { fit.start == span.start and fit.end == span.end }
+  proved require span.start < span.end,
+    span.is_in(text),
+    are_joints_of(joints, text, span.start, span.end)
+  claim if result is some(fit) {
+    fit.start == span.start and fit.end == span.end and fit.is_in(text)
+  }
+
+  claim if result is some(fit) { fit.phrase == @phrase and fit.word_count == @breaks.size + 1 }
 
   var gaps = List<Span>(), is_as_given = @breaks.any(each => each.gap != " ")
-  for joint in joints {
+  for done, joint in joints {
+    invariant gaps.size <= done and gaps.size <= @breaks.size
+    invariant if gaps.size > 0 { @breaks[gaps.size - 1].offset <= joints[done - 1].offset }
+    invariant if done > 0 { are_in(gaps, text, span.start, joints[done - 1].gap.end) }
+
     gap = words.visible(text[joint.gap.start..joint.gap.end])
     at = @breaks.partition_point(each => each.offset < joint.offset)
     if @breaks.get(at) is some(own) and own.offset == joint.offset {
@@ -165,6 +255,8 @@ fn wraps_comment(before: Str, gap: Str) -> Bool {
 
 // "first_line item_count" and "line.itemCount" are each two names, and neither holds a line item.
 fn straddles_identifiers(text: Str, span: Span, gaps: [Span]) -> Bool {
+  proved require span.is_in(text), every gap in gaps { gap.is_in(text) }
+
   is_loose = gaps.any(gap => {
     text[gap.start..gap.end].chars.any(c => c is '.' | '/' or c.is_space())
   })
@@ -177,6 +269,8 @@ fn straddles_identifiers(text: Str, span: Span, gaps: [Span]) -> Bool {
 
 // Whether a hump or underscores join two words at this position.
 fn is_glued(text: Str, at: Size) -> Bool {
+  proved require text.is_boundary(at)
+
   (before, glue_before) = unicode.split_suffix_where(text[..at], is_in_glue)
   (glue_after, after) = unicode.split_prefix_where(text[at..], is_in_glue)
   if not glue_before.has('_') and not glue_after.has('_') { return phrases.is_hump(text, at) }

@@ -43,12 +43,16 @@ pub fn Join.is_hyphen(self) -> Bool {
 }
 
 fn Style.word(self, phrase: Phrase, at: Size) -> Text {
+  require at < phrase.words.size
+
   word = @cased_word(phrase, at)
   if @join.is_prose() { return word }
   Text.from_chars(word.char_list().filter(c => not words.is_apostrophe(c)))
 }
 
 fn Style.cased_word(self, phrase: Phrase, at: Size) -> Text {
+  require at < phrase.words.size
+
   word = phrase.words[at]
   case = if at == 0 { @first } else { @rest }
   if case is :upper {
@@ -71,6 +75,8 @@ fn Style.cased_word(self, phrase: Phrase, at: Size) -> Text {
 }
 
 fn Style.gap(self, phrase: Phrase, at: Size) -> Text {
+  require at < phrase.gaps.size
+
   match @join {
     :spaces(old_gaps) => space(old_gaps, at, phrase)
     :separator(separator) => separator
@@ -81,6 +87,8 @@ fn Style.gap(self, phrase: Phrase, at: Size) -> Text {
 
 // A line that was wrapped inside the old term is wrapped at the nearest gap of the new one.
 fn space(old_gaps: [Text], at: Size, phrase: Phrase) -> Text {
+  require at < phrase.gaps.size
+
   own = phrase.gaps[at]
   is_last = at == phrase.gaps.size - 1
   nearest = old_gaps[min(at, old_gaps.size)..]

@@ -96,7 +96,7 @@ pub fn visible(text: Str) -> Text {
 }
 
 pub fn is_edge(text: Str, at: Size) -> Bool {
-  claim if result { not is_inside_word(text, at) }
+  claim if result { text.is_boundary(at) and not is_inside_word(text, at) }
 
   if not text.is_boundary(at) { return false }
   before = text[..at]
@@ -160,7 +160,8 @@ fn strip_letters(text: Str, small_letters: Str) -> Str? {
 // Returns the first edge after `start`.
 pub fn piece_end(text: Str, start: Size) -> Size {
   require start < text.size
-  claim start < result <= text.size and not is_inside_word(text, result)
+  claim start < result <= text.size and text.is_boundary(result)
+  claim not is_inside_word(text, result)
 
   for at in start + 1..text.size {
     if is_edge(text, at) { return at }

@@ -62,6 +62,7 @@ test "capitals follow Unicode" {
   expect renamed("LINE_ITEM LineItem", [("line item", "große école")]) == "GROSSE_ÉCOLE GroßeÉcole"
   expect renamed("мойКот КОТЫ", [("кот|коты", "пёс|псы")]) == "мойПёс ПСЫ"
   expect renamed("Cat", [("cat", "ως")]) == "Ως"
+  expect renamed("MyCat", [("cat", "İlçe")]) == "Myİlçe"
   expect renamed("Cafe\u{301}s", [("café", "bar")]) == "Bars"
 }
 
