@@ -135,6 +135,7 @@ pub fn Renamer.apply(self, text: Str, convention: Convention = :inferred) -> Ren
 fn Renamer.changes_to(self, text: Str, convention: Convention) -> List<Change> {
   claim are_in_order(result)
   claim every change in result { replaces_whole_words(change, text) }
+  claim every change in result { is_placed(change, text) }
 
   document = Document { text, convention, usage: Usage.of(text) }
   var changes = List<Change>(), position = Position {}
@@ -192,11 +193,13 @@ fn splice(text: Str, changes: [Change]) -> Text {
 // The claims above are written in terms of these definitions.
 
 // The new text is the original with the listed changes and no others. Each replaces whole words of
-// the original, and no two replace the same bytes.
+// the original and says where they are, and no two replace the same bytes.
 pub spec fn is_faithful(renamed: Renamed, original: [u8]) -> Bool {
   renamed.text == edited(original, renamed.changes)
     and are_in_order(renamed.changes)
-    and every change in renamed.changes { replaces_whole_words(change, original) }
+    and every change in renamed.changes {
+      replaces_whole_words(change, original) and is_placed(change, original)
+    }
 }
 
 spec fn are_in_order(changes: [Change]) -> Bool {
@@ -209,6 +212,14 @@ spec fn replaces_whole_words(change: Change, original: [u8]) -> Bool {
     and original.is_boundary(change.end)
     and change.before == original[change.start..change.end]
     and wholeness.is_whole(original, change.start, change.end)
+}
+
+spec fn is_placed(change: Change, original: [u8]) -> Bool {
+  before = between(original, 0, change.start)
+  change.line == excerpts.line_after(before)
+    and change.column == excerpts.column_after(before)
+    and before.ends_with(change.leading)
+    and between(original, change.end, original.size).starts_with(change.trailing)
 }
 
 spec fn edited(original: [u8], changes: [Change]) -> [u8] {

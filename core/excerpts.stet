@@ -12,7 +12,30 @@ const width = 30
 pub data Position { offset: Size = 0, line: Int = 1, column: Int = 1 }
 
 pub spec fn Position.is_in(self, text: [u8]) -> Bool {
-  text.is_boundary(@offset) and 1 <= @line <= @offset + 1 and 1 <= @column <= @offset + 1
+  text.is_boundary(@offset)
+    and @line == line_after(text[..@offset])
+    and @column == column_after(text[..@offset])
+}
+
+pub spec fn line_after(before: [u8]) -> Int {
+  claim 1 <= result <= before.size + 1
+
+  1 + before.count(byte => byte == '\n')
+}
+
+pub spec fn column_after(before: [u8]) -> Int {
+  claim 1 <= result <= before.size + 1
+
+  if before.size == 0 or before[before.size - 1] == '\n' { return 1 }
+  column_after(before[..before.size - 1]) + before[before.size - 1..].char_count()
+}
+
+proof fn columns_add_up(text: [u8], start: Int, end: Int) {
+  require 0 <= start <= end <= text.size, not text[start..end].has('\n')
+  claim column_after(text[..end]) == column_after(text[..start]) + text[start..end].char_count()
+  decreases end
+
+  if start < end { columns_add_up(text, start, end - 1) }
 }
 
 pub fn Position.advance(edit self, text: Str, offset: Size) {
@@ -20,18 +43,23 @@ pub fn Position.advance(edit self, text: Str, offset: Size) {
   claim @is_in(text) and @offset == offset
 
   passed = text[@offset..offset]
-  @offset = offset
   (earlier_lines, last_line) = passed.cut_last('\n')
   if last_line is some(line) {
-    @line += earlier_lines.count("\n") + 1
+    @line += earlier_lines.bytes.count(byte => byte == '\n') + 1
+    proof columns_add_up(text, offset - line.size, offset)
     @column = line.char_count() + 1
   } else {
+    proof columns_add_up(text, @offset, offset)
     @column += passed.char_count()
   }
+
+  @offset = offset
 }
 
 // Returns the end of the last line of `before`.
 pub fn leading(before: Str) -> Str {
+  claim before.ends_with(result)
+
   var rest = before
   for _ in 0..width {
     invariant before.is_boundary(rest.size) and rest == before.bytes[..rest.size]
@@ -49,6 +77,8 @@ pub fn leading(before: Str) -> Str {
 
 // Returns the start of the first line of `after`.
 pub fn trailing(after: Str) -> Str {
+  claim after.starts_with(result)
+
   unicode.split_prefix_where(after.first_chars(width), c => not search.is_line_break(c)).0
 }
 
