@@ -5,12 +5,12 @@ pub module
 must not panic
 must terminate
 
-import ./core/conventions { Usage }
+import ./core/conventions
 import ./core/excerpts { Position }
 import ./core/inference { Document }
 import ./core/overlaps
 import ./core/phrases { Phrase }
-import ./core/search { Index }
+import ./core/search { Index, Occurrence }
 import ./core/wholeness
 import ./core/words
 
@@ -72,6 +72,9 @@ pub fn all(text: Str, renamings: [Renaming], convention: Convention = :inferred)
     fails Problem {
   claim if succeeds { is_faithful(result, text) }
 
+  // So all that's claimed of `apply` holds here too.
+  claim if succeeds { result == Renamer.new(renamings).apply(text, convention) }
+
   Renamer.new(renamings).apply(text, convention)
 }
 
@@ -126,20 +129,36 @@ fn Term.phrase(self, number: Number) -> Phrase {
 // Everything is found in the original text before anything is written, so a replacement is never
 // replaced again.
 pub fn Renamer.apply(self, text: Str, convention: Convention = :inferred) -> Renamed {
-  claim is_faithful(result, text)
+  spec found = @index.find_all(text)
+  spec chosen = overlaps.winners(found, text.size)
 
-  changes = @changes_to(text, convention)
+  claim is_faithful(result, text)
+  claim overlaps.are_winners(chosen, found)
+    and @renames_exactly(chosen, result.changes, Document.new(text, convention))
+
+  winners = overlaps.winners(@index.find_all(text), text.size)
+  changes = @changes_to(Document.new(text, convention), winners)
   Renamed { text: splice(text, changes), changes }
 }
 
-fn Renamer.changes_to(self, text: Str, convention: Convention) -> List<Change> {
-  claim are_in_order(result)
-  claim every change in result { replaces_whole_words(change, text) }
-  claim every change in result { is_placed(change, text) }
+fn Renamer.changes_to(self, document: Document, winners: [Occurrence]) -> List<Change> {
+  spec original = document.text
 
-  document = Document { text, convention, usage: Usage.of(text) }
+  proved require every at in 1..winners.size { winners[at - 1].end <= winners[at].start }
+  proved require every winner in winners {
+    winner.is_in(original)
+      and winner.is_of(@index.phrases)
+      and wholeness.is_whole(original, winner.start, winner.end)
+  }
+
+  claim @renames_exactly(winners, result, document)
+  claim are_in_order(result)
+  claim every change in result {
+    replaces_whole_words(change, original) and is_placed(change, original)
+  }
+
+  text = document.text
   var changes = List<Change>(), position = Position {}
-  winners = overlaps.winners(@index.find_all(text), text.size)
   for at, found in winners {
     invariant if changes.last() is some(last) { at > 0 and last.end <= winners[at - 1].end }
     invariant position.is_in(text)
@@ -150,8 +169,7 @@ fn Renamer.changes_to(self, text: Str, convention: Convention) -> List<Change> {
 
     // Renaming a term to itself protects it from shorter terms, in whatever way it's spelled.
     if rule.from == rule.to { continue }
-    inferred = inference.infer(document, found, rule.from, rule.to)
-    after = inferred.style.write(rule.to)
+    (after, is_guess) = rule.rewrite(found, document)
     if after == before { continue }
     position.advance(text, found.start)
     changes.push(Change {
@@ -165,11 +183,19 @@ fn Renamer.changes_to(self, text: Str, convention: Convention) -> List<Change> {
       trailing: excerpts.trailing(text[found.end..]),
       renaming: rule.renaming,
       number: rule.number,
-      is_guess: inferred.is_guess or not rule.is_number_known,
+      is_guess,
     })
   }
 
   changes
+}
+
+// Returns the new term in the occurrence's style, and whether that's a guess.
+fn Rule.rewrite(self, found: Occurrence, document: Document) -> (Text, Bool) {
+  proved require found.is_in(document.text), found.word_count == @from.words.size
+
+  inferred = inference.infer(document, found, @from, @to)
+  (inferred.style.write(@to), inferred.is_guess or not @is_number_known)
 }
 
 fn splice(text: Str, changes: [Change]) -> Text {
@@ -200,6 +226,35 @@ pub spec fn is_faithful(renamed: Renamed, original: [u8]) -> Bool {
     and every change in renamed.changes {
       replaces_whole_words(change, original) and is_placed(change, original)
     }
+}
+
+// Only winners are changed, and each one is, unless it's to stay as it's written.
+spec fn Renamer.renames_exactly(
+  self,
+  winners: [Occurrence],
+  changes: [Change],
+  document: Document,
+) -> Bool {
+  (every winner in winners { winner.is_in(document.text) and winner.is_of(@index.phrases) })
+    and (every change in changes {
+      any winner in winners { @rules[winner.phrase].makes(change, winner, document) }
+    })
+    and every winner in winners {
+      @rules[winner.phrase].keeps(winner, document)
+        or any change in changes { @rules[winner.phrase].makes(change, winner, document) }
+    }
+}
+
+spec fn Rule.makes(self, change: Change, found: Occurrence, document: Document) -> Bool {
+  (change.start, change.end) == (found.start, found.end)
+    and (change.renaming, change.number) == (@renaming, @number)
+    and @from != @to
+    and change.after != change.before
+    and @rewrite(found, document) == (change.after, change.is_guess)
+}
+
+spec fn Rule.keeps(self, found: Occurrence, document: Document) -> Bool {
+  @from == @to or @rewrite(found, document).0 == between(document.text, found.start, found.end)
 }
 
 spec fn are_in_order(changes: [Change]) -> Bool {

@@ -33,6 +33,10 @@ fn Sample.new(text: Str, found: Occurrence) -> Sample {
 // What's known of a text as a whole.
 pub data Document { text: Str, convention: Convention, usage: Usage }
 
+pub fn Document.new(text: Str, convention: Convention) -> Document {
+  Document { text, convention, usage: Usage.of(text) }
+}
+
 // `is_guess` says that nothing showed how to join the new words.
 pub data Inferred { style: Style, is_guess: Bool }
 

@@ -6,19 +6,13 @@ import ./search { Occurrence }
 // begins first, and then the longer one. An occurrence that has lost doesn't block any other.
 pub fn winners(found: [Occurrence], text_size: Size) -> List<Occurrence> {
   proved require every each in found { each.end <= text_size }
-  claim every winner in result { found.has(winner) }
-  claim every at in 1..result.size { result[at - 1].end <= result[at].start }
-
-  // An occurrence is only left behind for one that overlaps it and has at least as many words.
-  claim every each in found {
-    any winner in result { covers(winner, each) }
-  }
+  claim are_winners(result, found)
 
   ranked = found.sorted_by(each => (-each.word_count, each.start, -each.end))
   var is_taken = List.filled(text_size, false), chosen = List<Occurrence>()
   for rank, each in ranked {
     invariant every winner in chosen {
-      every later in ranked[rank..] { winner.word_count >= later.word_count }
+      every later in ranked[rank..] { is_no_weaker(winner, later) }
     }
 
     invariant every at in 0..text_size {
@@ -46,9 +40,24 @@ pub fn winners(found: [Occurrence], text_size: Size) -> List<Occurrence> {
   chosen
 }
 
+// The winners were found, and none overlaps the next. An occurrence is only left behind for one
+// that overlaps it and is no weaker.
+pub spec fn are_winners(chosen: [Occurrence], found: [Occurrence]) -> Bool {
+  (every winner in chosen { found.has(winner) })
+    and (every at in 1..chosen.size { chosen[at - 1].end <= chosen[at].start })
+    and every each in found {
+      any winner in chosen { covers(winner, each) }
+    }
+}
+
 spec fn overlap(a: Occurrence, b: Occurrence) -> Bool { a.start < b.end and b.start < a.end }
 
 // A winner also covers itself.
 spec fn covers(winner: Occurrence, other: Occurrence) -> Bool {
-  overlap(winner, other) and winner.word_count >= other.word_count
+  overlap(winner, other) and is_no_weaker(winner, other)
+}
+
+spec fn is_no_weaker(a: Occurrence, b: Occurrence) -> Bool {
+  if a.word_count != b.word_count { return a.word_count > b.word_count }
+  if a.start != b.start { a.start < b.start } else { a.end >= b.end }
 }

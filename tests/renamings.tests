@@ -43,6 +43,13 @@ test "a term that's renamed to itself is protected" {
   expect result.changes.size == 1
 }
 
+test "a replacement that equals what was there isn't listed, but still wins its overlaps" {
+  result =
+    rename.all("line_item, item", [renaming("line item", "LineItem"), renaming("item", "row")])
+  expect result.text == "line_item, row"
+  expect result.changes.size == 1
+}
+
 test "a term whose plural is its singular is taken as singular" {
   expect renamed("the sheep", [("sheep|sheep", "goat")]) == "the goat"
   expect renamed("goat, goats", [("goat", "sheep|sheep")]) == "sheep, sheep"
