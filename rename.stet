@@ -12,7 +12,6 @@ import ./core/overlaps
 import ./core/phrases { Phrase }
 import ./core/search { Index, Occurrence }
 import ./core/wholeness
-import ./core/words
 
 // If a term has no plural of its own, give the singular twice.
 pub data Term { singular: Text, plural: Text }
@@ -87,12 +86,51 @@ pub type Renamer { rules: List<Rule>, index: Index }
   claim every at, rule in @rules { @index.phrases[at] == rule.from }
 
 pub fn Renamer.new(renamings: [Renaming]) -> Renamer fails Problem {
+  // A singular is renamed to the singular that was given with it, and a plural to the plural.
+  claim if succeeds {
+    every rule in result.rules { rule.is_from(renamings) }
+  }
+
+  claim if fails {
+    any renaming in renamings {
+      any number: Number { renaming.has_problem(number, renamings) }
+    }
+  }
+
+  // No renaming is dropped.
+  claim if succeeds {
+    every renaming in renamings {
+      every number: Number {
+        any rule in result.rules { rule.serves(renaming, number, renamings) }
+      }
+    }
+  }
+
   var by_words = Map<List<Text>, Rule>()
   for position, renaming in renamings {
-    invariant every _, rule in by_words { rule.renaming < renamings.size }
+    invariant every key, rule in by_words { rule.is_from(renamings) and rule.from.key() == key }
+    invariant every done in renamings[..position] {
+      every number: Number {
+        any _, rule in by_words { rule.serves(done, number, renamings) }
+      }
+    }
 
-    for number in Number.all {
-      invariant every _, rule in by_words { rule.renaming < renamings.size }
+    for at, number in Number.all {
+      invariant every key, rule in by_words { rule.is_from(renamings) and rule.from.key() == key }
+      invariant every done in renamings[..position] {
+        every each: Number {
+          any _, rule in by_words { rule.serves(done, each, renamings) }
+        }
+      }
+
+      invariant every each in Number.all[..at] {
+        any _, rule in by_words { rule.serves(renaming, each, renamings) }
+      }
+
+      prove if phrases.parse(renaming.from.form(number)) is none
+          or phrases.parse(renaming.to.form(number)) is none {
+        renaming.has_problem(number, renamings)
+      }
 
       rule = Rule {
         from: renaming.from.phrase(number),
@@ -102,8 +140,9 @@ pub fn Renamer.new(renamings: [Renaming]) -> Renamer fails Problem {
         is_number_known: true,
       }
 
-      edit earlier = by_words.get_or_insert(rule.from.words.map(word => words.key_of(word)), rule)
+      edit earlier = by_words.get_or_insert(rule.from.key(), rule)
       if earlier.to == rule.to { continue }
+      prove if renamings[earlier.renaming] != renaming { renaming.has_problem(number, renamings) }
       if renamings[earlier.renaming] != renaming { fail :conflict(renaming.from.form(number)) }
 
       // A term whose plural is its singular, such as "sheep", keeps the singular's rule.
@@ -226,6 +265,34 @@ pub spec fn is_faithful(renamed: Renamed, original: [u8]) -> Bool {
     and every change in renamed.changes {
       replaces_whole_words(change, original) and is_placed(change, original)
     }
+}
+
+spec fn Rule.is_from(self, renamings: [Renaming]) -> Bool {
+  @renaming < renamings.size
+    and phrases.parse(renamings[@renaming].from.form(@number)) == some(@from)
+    and phrases.parse(renamings[@renaming].to.form(@number)) == some(@to)
+}
+
+// The rule is for the same words, and gives the same term, unless it's the renaming's other number.
+spec fn Rule.serves(self, renaming: Renaming, number: Number, renamings: [Renaming]) -> Bool {
+  phrases.parse(renaming.from.form(number)) is some(from)
+    and from.key() == @from.key()
+    and (phrases.parse(renaming.to.form(number)) == some(@to)
+      or renamings.get(@renaming) == some(renaming))
+}
+
+// One of its terms is invalid, or another renaming gives its old term another new one.
+spec fn Renaming.has_problem(self, number: Number, renamings: [Renaming]) -> Bool {
+  from = phrases.parse(@from.form(number)) else return true
+  to = phrases.parse(@to.form(number)) else return true
+  any other in renamings {
+    any other_number: Number {
+      other != self
+        and phrases.parse(other.from.form(other_number)) is some(other_from)
+        and other_from.key() == from.key()
+        and phrases.parse(other.to.form(other_number)) != some(to)
+    }
+  }
 }
 
 // Only winners are changed, and each one is, unless it's to stay as it's written.

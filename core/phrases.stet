@@ -66,6 +66,9 @@ pub fn has_hump(text: Str) -> Bool {
   false
 }
 
+// Two phrases with one key are the same term.
+pub fn Phrase.key(self) -> List<Text> { @words.map(word => words.key_of(word)) }
+
 // A phrase with spaces is prose, so its hyphens and other punctuation belong to its spelling.
 pub fn Phrase.has_spaces(self) -> Bool { @gaps.any(gap => gap.has(' ')) }
 

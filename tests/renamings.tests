@@ -82,6 +82,12 @@ test "one term can't be renamed to two things" {
   )
 }
 
+test "a refusal names the term" {
+  expect "{rename.Problem.invalid_term("_id")}"
+    == `the term "_id" needs a letter or a digit, and no separator at either end`
+  expect "{rename.Problem.conflict("cat")}" == `the term "cat" is renamed to two different things`
+}
+
 test "a renaming may be repeated" {
   expect renamed("cats", [("cat", "dog"), ("Cat", "dog")]) == "dogs"
   expect renamed("sheep", [("sheep|sheep", "goat"), ("sheep|sheep", "goat")]) == "goat"
