@@ -172,7 +172,10 @@ pub fn Renamer.apply(self, text: Str, convention: Convention = :inferred) -> Ren
   spec chosen = overlaps.winners(found, text.size)
 
   claim is_faithful(result, text)
-  claim overlaps.are_winners(chosen, found)
+
+  // These lead from the text to its occurrences, to their winners, and to the changes.
+  claim @index.finds_words(found, text)
+    and overlaps.are_winners(chosen, found)
     and @renames_exactly(chosen, result.changes, Document.new(text, convention))
 
   winners = overlaps.winners(@index.find_all(text), text.size)

@@ -62,9 +62,17 @@ spec fn are_joints_of(joints: [Joint], text: [u8], start: Int, end: Int) -> Bool
   }
 }
 
-// The spellings are sorted by key.
+// The spellings are sorted by key, and a phrase of one word has one under that word's key.
 pub type Index { spellings: List<Spelling>, pub readonly phrases: ProofOnly<List<Phrase>> }
   claim every spelling in @spellings { spelling.is_of(@phrases) }
+  claim every i in 0..@spellings.size {
+    every j in 0..i { @spellings[j].key <= @spellings[i].key }
+  }
+  claim every phrase in @phrases {
+    if words.key_of(phrase.words[0]) returns key {
+      phrase.words.size > 1 or any spelling in @spellings { spelling.key == key }
+    }
+  }
 
 spec fn Spelling.is_of(self, all: [Phrase]) -> Bool {
   @phrase < all.size and @breaks.size == all[@phrase].gaps.size
@@ -83,6 +91,7 @@ pub fn Index.new(all: [Phrase]) -> Index {
   var spellings = exact
   for at, phrase in all {
     invariant every spelling in spellings { spelling.is_of(all) }
+    invariant exact.is_prefix_of(spellings)
 
     bare = spelling_of(phrase, at, word => words.key_of(word).replace("'", ""))
     if phrase.words.size > 1 and bare.key != exact[at].key { spellings.push(bare) }
@@ -94,6 +103,7 @@ pub fn Index.new(all: [Phrase]) -> Index {
 
 fn spelling_of(phrase: Phrase, position: Size, key_of: fn(Str) -> Text) -> Spelling {
   claim result.phrase == position and result.breaks.size == phrase.gaps.size
+  claim if phrase.words.size == 1 { result.key == key_of(phrase.words[0]) }
 
   var key = key_of(phrase.words[0]), breaks = List<Break>()
   for at, gap in phrase.gaps {
@@ -113,9 +123,14 @@ pub fn Index.find_all(self, text: Str) -> List<Occurrence> {
   claim every each in result { wholeness.is_whole(text, each.start, each.end) }
   claim every each in result { each.is_in(text) and each.is_of(@phrases) }
 
+  claim @finds_words(result, text)
+
   var found = List<Occurrence>(), start: Size = 0
   while start < text.size {
     invariant text.is_boundary(start)
+    invariant every at in 0..start {
+      if words.is_edge(text, at) { @finds_word(found, text, at) }
+    }
 
     found.append(@find_at(text, start))
     start = words.piece_end(text, start)
@@ -124,9 +139,33 @@ pub fn Index.find_all(self, text: Str) -> List<Occurrence> {
   found
 }
 
+// Every word of the text that's a phrase of one word has been found.
+pub spec fn Index.finds_words(self, found: [Occurrence], text: Str) -> Bool {
+  every at in 0..text.size {
+    if words.is_edge(text, at) { @finds_word(found, text, at) }
+  }
+}
+
+// If the piece that begins at `start` is a phrase of one word, in any case, then it's been found.
+spec fn Index.finds_word(self, found: [Occurrence], text: Str, start: Size) -> Bool {
+  if start >= text.size or not text.is_boundary(start) { return true }
+  end = words.piece_end(text, start)
+  key = words.key_of(text[start..end])
+  is_phrase = any phrase in @phrases {
+    phrase.words.size == 1 and words.key_of(phrase.words[0]) == key
+  }
+
+  if is_phrase and key.size > 0 {
+    any each in found { each.start == start and each.end == end }
+  } else {
+    true
+  }
+}
+
 // Reads one piece after another, for as long as some key begins with what has been read.
 fn Index.find_at(self, text: Str, start: Size) -> List<Occurrence> {
   proved require text.is_boundary(start)
+  claim @finds_word(result, text, start)
   claim every each in result { each.is_in(text) and each.is_of(@phrases) }
   claim every each in result {
     each.start == start and not wholeness.is_inside_word(text, each.end)
@@ -137,6 +176,11 @@ fn Index.find_at(self, text: Str, start: Size) -> List<Occurrence> {
     decreases text.size - at
     invariant start <= at and text.is_boundary(at) and are_joints_of(joints, text, start, at)
     invariant every joint in joints { joint.offset <= key.size }
+    invariant if at == start {
+      key.size == 0 and joints.size == 0
+    } else {
+      @finds_word(found, text, start)
+    }
 
     end = words.piece_end(text, at)
     piece = words.key_of(text[at..end])
@@ -182,8 +226,12 @@ fn best_fit(spellings: [Spelling], text: Str, span: Span, joints: [Joint]) -> Oc
     }
   }
 
+  claim if spellings.size > 0 and joints.size == 0 { result is not none }
+
   var fits = List<Occurrence>()
-  for spelling in spellings {
+  for at, spelling in spellings {
+    invariant if joints.size == 0 { fits.size == at }
+
     if spelling.fit(text, span, joints) is some(fit) { fits.push(fit) }
   }
 
@@ -199,6 +247,7 @@ fn Spelling.fit(self, text: Str, span: Span, joints: [Joint]) -> Occurrence? {
   }
 
   claim if result is some(fit) { fit.phrase == @phrase and fit.word_count == @breaks.size + 1 }
+  claim if joints.size == 0 { result is not none }
 
   var gaps = List<Span>(), is_as_given = @breaks.any(each => each.gap != " ")
   for done, joint in joints {

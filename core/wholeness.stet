@@ -17,6 +17,19 @@ pub spec fn is_inside_word(text: [u8], at: Int) -> Bool {
     or (is_digit(left) and is_digit(right))
 }
 
+// Says where a word surely ends: at either end of the text, at a hump, beside a sign, or where
+// letters meet digits or another kind of script. It leaves out apostrophes, marks, invisible
+// characters and runs of capitals.
+pub spec fn is_between_words(text: [u8], at: Int) -> Bool {
+  if at == 0 or at == text.size { return true }
+  if not text.is_boundary(at) { return false }
+  left = char_at(text[..at], last_start(text[..at])) else return false
+  right = char_at(text[at..], 0) else return false
+  [left, right].all(c => is_base(c) and c is not '\'' | '’')
+    and not (is_capital(left) and is_capital(right))
+    and not is_inside_word(text, at)
+}
+
 pub spec fn is_whole(text: [u8], start: Int, end: Int) -> Bool {
   not is_inside_word(text, start) and not is_inside_word(text, end)
 }
@@ -95,7 +108,7 @@ pub spec fn last_base(text: [u8]) -> Char? {
 }
 
 // Where the last character begins.
-spec fn last_start(text: [u8]) -> Int {
+pub spec fn last_start(text: [u8]) -> Int {
   if text.is_boundary(text.size - 1) { return text.size - 1 }
   if text.is_boundary(text.size - 2) { return text.size - 2 }
   if text.is_boundary(text.size - 3) { text.size - 3 } else { text.size - 4 }

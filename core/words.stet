@@ -6,8 +6,8 @@
 import unicode
 
 import ./wholeness {
-  after_base, char_at, first_base, is_base, is_capital, is_caseless, is_digit, is_inside_word,
-  is_mark, is_small, last_base,
+  after_base, char_at, first_base, is_base, is_between_words, is_capital, is_caseless, is_digit,
+  is_inside_word, is_mark, is_small, last_base, last_start,
 }
 
 // A mark, such as an accent, belongs to the character before it. An invisible character, such as a
@@ -97,6 +97,7 @@ pub fn visible(text: Str) -> Text {
 
 pub fn is_edge(text: Str, at: Size) -> Bool {
   claim if result { text.is_boundary(at) and not is_inside_word(text, at) }
+  claim if is_between_words(text, at) { result }
 
   if not text.is_boundary(at) { return false }
   before = text[..at]
@@ -124,6 +125,7 @@ pub fn is_edge(text: Str, at: Size) -> Bool {
 // Removes the first character that isn't invisible, and returns it.
 fn next_visible(edit text: Str) -> Char? {
   claim if char_at(old text, 0) is some(c) and is_mark(c) { result == c }
+  claim if char_at(old text, 0) is some(c) and is_base(c) { result == c }
   claim if not (result is some(c) and is_mark(c)) { result == first_base(old text) }
 
   while text.next_char() is some(c) {
@@ -134,7 +136,12 @@ fn next_visible(edit text: Str) -> Char? {
 }
 
 fn next_visible_back(edit text: Str) -> Char? {
+  claim if char_at(old text, last_start(old text)) is some(c) and is_base(c) { result == c }
+
   while text.next_back() is some(c) {
+    invariant text == old text
+      or not (char_at(old text, last_start(old text)) is some(last) and is_base(last))
+
     if not is_invisible(c) { return c }
   }
 
@@ -162,6 +169,7 @@ pub fn piece_end(text: Str, start: Size) -> Size {
   require start < text.size
   claim start < result <= text.size and text.is_boundary(result)
   claim not is_inside_word(text, result)
+  claim every at in start + 1..result { not is_edge(text, at) }
 
   for at in start + 1..text.size {
     if is_edge(text, at) { return at }
