@@ -1,3 +1,5 @@
+import random
+
 import rename { Renaming, Term }
 
 // A term is "singular|plural", or just a singular whose plural adds an s.
@@ -10,4 +12,40 @@ pub fn renaming(from: Str, to: Str) -> Renaming { Renaming { from: term(from), t
 
 pub fn renamed(text: Str, pairs: [(Str, Str)]) -> Text {
   rename.all(text, pairs.map(((from, to)) => renaming(from, to))).text
+}
+
+const surroundings: List<Text> = [
+  "the",
+  "The",
+  "THE",
+  "API",
+  "é",
+  "猫",
+  "2",
+  "s",
+  " ",
+  " ",
+  " ",
+  ". ",
+  ", ",
+  "_",
+  "-",
+  "--",
+  ".",
+  "/",
+  "(",
+  ")",
+  "'",
+  "\"",
+  "`",
+  " = ",
+  "\n",
+  "\n\n",
+  "# ",
+  "\u{feff}",
+]
+
+// Returns up to three words, signs or spaces, to put beside an occurrence.
+pub fn draw_surroundings(edit rng: random.Rng) -> Text {
+  List.filled_by(rng.below(4), _ => surroundings[rng.below(surroundings.size)]).join("")
 }

@@ -1,10 +1,11 @@
 // New terms that are given with humps and no separator, such as "MySQL", in place of a lone word.
 
+import random
 import unicode
 
 import rename { Convention }
 
-import ./helpers { renamed, renaming }
+import ./helpers { draw_surroundings, renamed, renaming }
 
 test "a new term keeps its own capitals if it begins as the lone word does" {
   expect renamed("We run on Postgres today, through PostgresClient.", [
@@ -93,4 +94,35 @@ test "in place of a lone word in code, a new term with humps follows the convent
   expect renamed("cat.name = Cat(CAT)", [("cat", "MySQL")]) == "mySql.name = MySql(MY_SQL)"
   expect rename.all("a Cat, a cat", [renaming("cat", "MySQL")], :snake_case).text
     == "a MySql, a my_sql"
+}
+
+table Syllable | text: Str {
+  small        | "mac"
+  letter       | "i"
+  word         | "Book"
+  capital      | "X"
+  acronym      | "SQL"
+  accented     | "École"
+  small_word   | "Of"
+  plural       | "Pads"
+  possessive   | "Joe's"
+  number       | "3"
+}
+
+test "with the prose convention, that holds for any term with humps, in any surroundings" (
+  syllables: List<Syllable>,
+  seed: u64,
+) {
+  to = syllables.map(each => each.text).join("") + "aZed"
+  var rng = random.new(seed)
+  for word in ["cat", "Cat", "CAT", "SQL", "Sql", "x", "X"] {
+    text = "{draw_surroundings(edit rng)}{word}{draw_surroundings(edit rng)}"
+    result = rename.all(text, old_terms.map(from => renaming("{from}|{from}", "{to}|{to}")), :prose)
+
+    // A guess is a change whose occurrence didn't show how to join words, so it's a lone word.
+    for change in result.changes.filter(change => change.is_guess) {
+      expect change.after == to or change.after == unicode.upper(to)
+      if change.before != unicode.upper(change.before) { expect change.after == to }
+    }
+  }
 }

@@ -1,10 +1,11 @@
 // Old terms of several words whose first word is one letter, such as "e-mail" and "T-shirt".
 
+import random
 import unicode
 
 import rename { Convention }
 
-import ./helpers { renamed, renaming }
+import ./helpers { draw_surroundings, renamed, renaming }
 
 test "a first letter that was given small keeps the capital that the text gives it" {
   email = ("e-mail", "email")
@@ -113,4 +114,20 @@ test "a capital first letter gives no capital in code, even where a sentence cou
 
 test "the prose convention says that it's a sentence, whatever signs are near" {
   expect rename.all("_T-shirts_ sell", [renaming("T-shirt", "top")], :prose).text == "_Tops_ sell"
+}
+
+test "a small first letter keeps the text's capital in any surroundings" (
+  seed: u64,
+  convention: Convention,
+) {
+  var rng = random.new(seed)
+  for occurrence in [
+    "E-mail", "E mail", "E_mail", "E-Mail", "EMail", "E-MAIL", "Email", "E\nmails",
+  ] {
+    text = "{draw_surroundings(edit rng)}{occurrence}{draw_surroundings(edit rng)}"
+    for to in new_terms {
+      changes = rename.all(text, [renaming("e-mail", to)], convention).changes
+      expect changes.all(change => begins_with_capital(change.after))
+    }
+  }
 }
