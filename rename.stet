@@ -247,6 +247,7 @@ fn splice(text: Str, changes: [Change]) -> Text {
 
   var spliced = "", done: Size = 0
   for at, change in changes {
+    // What's been written is the new text, as far as the end of the last change that was made.
     invariant done == end_of(changes[..at]) and spliced == edited_start(text, changes[..at])
 
     spliced.add(text[done..change.start])

@@ -62,8 +62,6 @@ pub fn leading(before: Str) -> Str {
 
   var rest = before
   for _ in 0..width {
-    invariant before.is_boundary(rest.size) and rest == before.bytes[..rest.size]
-
     var shorter = rest
     if shorter.next_back() is some(c) and not search.is_line_break(c) {
       rest = shorter

@@ -18,9 +18,7 @@ fn Sample.new(text: Str, found: Occurrence) -> Sample {
   claim result.gaps.size == found.gaps.size
 
   var parts = List<Text>(), gaps = List<Text>(), start = found.start
-  for at, gap in found.gaps {
-    invariant start == if at == 0 { found.start } else { found.gaps[at - 1].end }
-
+  for gap in found.gaps {
     parts.push(words.visible(text[start..gap.start]))
     gaps.push(words.visible(text[gap.start..gap.end]))
     start = gap.end

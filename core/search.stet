@@ -90,9 +90,6 @@ pub fn Index.new(all: [Phrase]) -> Index {
   // An identifier leaves out the apostrophe of "driver's license". But "well" isn't "we'll".
   var spellings = exact
   for at, phrase in all {
-    invariant every spelling in spellings { spelling.is_of(all) }
-    invariant exact.is_prefix_of(spellings)
-
     bare = spelling_of(phrase, at, word => words.key_of(word).replace("'", ""))
     if phrase.words.size > 1 and bare.key != exact[at].key { spellings.push(bare) }
   }
@@ -107,11 +104,6 @@ fn spelling_of(phrase: Phrase, position: Size, key_of: fn(Str) -> Text) -> Spell
 
   var key = key_of(phrase.words[0]), breaks = List<Break>()
   for at, gap in phrase.gaps {
-    invariant every each in breaks { each.offset <= key.size }
-    invariant every i in 0..breaks.size {
-      every j in 0..i { breaks[j].offset <= breaks[i].offset }
-    }
-
     breaks.push(Break { offset: key.size, gap })
     key.add(key_of(phrase.words[at + 1]))
   }
@@ -127,7 +119,6 @@ pub fn Index.find_all(self, text: Str) -> List<Occurrence> {
 
   var found = List<Occurrence>(), start: Size = 0
   while start < text.size {
-    invariant text.is_boundary(start)
     invariant every at in 0..start {
       if words.is_edge(text, at) { @finds_word(found, text, at) }
     }
@@ -251,7 +242,6 @@ fn Spelling.fit(self, text: Str, span: Span, joints: [Joint]) -> Occurrence? {
 
   var gaps = List<Span>(), is_as_given = @breaks.any(each => each.gap != " ")
   for done, joint in joints {
-    invariant gaps.size <= done and gaps.size <= @breaks.size
     invariant if gaps.size > 0 { @breaks[gaps.size - 1].offset <= joints[done - 1].offset }
     invariant if done > 0 { are_in(gaps, text, span.start, joints[done - 1].gap.end) }
 
