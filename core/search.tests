@@ -13,6 +13,7 @@ test "a term is found in every spelling" {
     "LINE_ITEM",
     "line__item",
     "line-item",
+    "line\u{2010}item",
     "lineItem",
     "lineitem",
     "line.item",
@@ -47,6 +48,8 @@ test "punctuation, columns and paragraphs keep words apart" {
 test "a term doesn't straddle two identifiers" {
   expect found(["line item"], "first_line item, line.itemCount, myLine item, line item_id")
     .is_empty()
+  expect found(["line item"], "line/itemCount").is_empty()
+  expect found(["line item"], "line item2") == ["line item"]
   expect found(["line item price"], "line item_price, Line itemPrice").is_empty()
   expect found(["line item"], "_line item_, line item-level, cart__line-item").size == 3
 }

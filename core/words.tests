@@ -30,7 +30,8 @@ test "an acronym is a word, with its plural" {
 
 test "an apostrophe doesn't make words of a word's parts" {
   expect marked("can't CAN’T") == "can't| |CAN’T"
-  expect marked("o'clock") == "o'clock"
+  expect marked("o'clock O'CLOCK") == "o'clock| |O'CLOCK"
+  expect marked("F'STOP'") == "F|'|STOP|'"
   expect marked("cat's we’re") == "cat|'s| |we|’re"
   expect marked("f'cat' 's'") == "f|'|cat|'| |'|s|'"
   expect marked("zoo'cat'") == "zoo|'|cat|'"

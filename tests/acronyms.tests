@@ -39,8 +39,12 @@ test "an acronym is noticed even if the term was given in lower case" {
 }
 
 test "an acronym that both terms have is left as it was" {
-  expect renamed("userID userId userIDs USER_ID", [("user id", "account id")])
-    == "accountID accountId accountIDs ACCOUNT_ID"
+  expect renamed("userID UserID userId userIDs USER_ID", [("user id", "account id")])
+    == "accountID AccountID accountId accountIDs ACCOUNT_ID"
+}
+
+test "an acronym doesn't begin a sentence as the letter of T-shirt does" {
+  expect renamed("API-key", [("API key", "access token")]) == "access-token"
 }
 
 test "terms that are given in capitals still match each occurrence's case" {

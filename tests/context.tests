@@ -27,6 +27,7 @@ test "one word in prose stays prose" {
     ("a dog--cats too", "a dog--guinea pigs too"),
     ("Cats eat. Cats sleep.", "Guinea pigs eat. Guinea pigs sleep."),
     ("Pets\n- Cats", "Pets\n- Guinea pigs"),
+    ("Look! Cats eat.", "Look! Guinea pigs eat."),
     ("Cat Food", "Guinea Pig Food"),
     ("About\nCats", "About\nGuinea Pigs"),
     ("NO CATS", "NO GUINEA PIGS"),
@@ -41,6 +42,37 @@ test "one word in code follows the text's other names" {
   expect renamed("cat = Cat(CAT)", [cat]) == "guinea_pig = GuineaPig(GUINEA_PIG)"
   expect renamed("cat2, $cat, `cat`", [("cat", "guineaPig")])
     == "guineaPig2, $guineaPig, `guineaPig`"
+}
+
+test "each sign of code is enough" {
+  place = each(
+    "_%",
+    "$%",
+    "@%",
+    "#%",
+    "a.%",
+    "a/%",
+    "<%",
+    "`%",
+    "a::%",
+    "a->%",
+    "a(%)",
+    "a[%]",
+    "2%",
+    "%_",
+    "%()",
+    "%[0]",
+    "%/",
+    "%`",
+    "%::a",
+    "%->a",
+    "%=1",
+    "% = 1",
+    "% := 1",
+    "%.a",
+    "%2",
+  )
+  expect renamed(place.replace("%", "cat"), [cat]) == place.replace("%", "guinea_pig")
 }
 
 test "a new term that's given as an identifier stays one" {

@@ -22,6 +22,15 @@ test "a first letter that was given as a capital is spelling" {
     == "Tops sell well. Buy a top."
 }
 
+test "the later words tell whether a first letter begins a type or a constant" {
+  result = rename.all("E-mail, E-MAIL", [renaming("e-mail", "text message")], :snake_case)
+  expect result.text == "TextMessage, TEXT_MESSAGE"
+}
+
+test "a term that's only one letter takes its case from the words around it" {
+  expect renamed("the X is, THE X IS", [("x", "width")]) == "the width is, THE WIDTH IS"
+}
+
 // Each has a % where the occurrence goes.
 const places: List<Text> = [
   "% is slow.",

@@ -42,6 +42,7 @@ table Piece       | text: Str                      | has_term: Bool {
   in_name         | "_LINE_ITEMS_"                 | true
   wrapped         | " line\nitem "                 | true
   indented        | " Line\r\n\titem "             | true
+  old_mac         | " line\ritem "                 | true
   hyphenated      | " c\u{ad}at "                  | true
   long            | "abcdefghijklmn"               | false
   wide            | "é猫🐈é猫🐈é猫🐈é猫🐈e\u{301}" | false

@@ -17,6 +17,7 @@ test "the new term takes each occurrence's capitals, separators and number" {
     ("app.line.items", "app.order.entries"),
     ("/line/item/7", "/order/entry/7"),
     ("LINEITEM", "ORDERENTRY"),
+    ("a Lineitem", "a Orderentry"),
     ("lineitem_id", "orderentry_id"),
   )
 
@@ -26,8 +27,8 @@ test "the new term takes each occurrence's capitals, separators and number" {
 test "the style that a term is given in doesn't matter to an occurrence that shows its own" {
   from = each("line item", "Line Item", "LineItem", "LINE_ITEM")
   to = each("cart row", "Cart Row", "cartRow", "CART_ROW", "cart-row")
-  expect renamed("a line item, LineItems, LINE_ITEM, line-item", [(from, to)])
-    == "a cart row, CartRows, CART_ROW, cart-row"
+  expect renamed("a line item, LineItems, LINE_ITEM, line-item, lineitem", [(from, to)])
+    == "a cart row, CartRows, CART_ROW, cart-row, cartrow"
 }
 
 test "the new term may have more words or fewer" {
@@ -78,7 +79,7 @@ test "a term may mix separators" {
 }
 
 test "a term is found across the lines of a comment" {
-  sign = each("//", "  #", " *", "--", ">")
+  sign = each("//", "///", "  #", " *", "--", ">")
   expect renamed("x\n{sign} a line\r\n{sign} item", [line_item])
     == "x\n{sign} a order\r\n{sign} entry"
 }
