@@ -91,38 +91,22 @@ pub fn Renamer.new(renamings: [Renaming]) -> Renamer fails Problem {
     every rule in result.rules { rule.is_from(renamings) }
   }
 
+  // No renaming is dropped, and none is refused without a reason.
+  claim if succeeds { serve_all(result.rules, renamings, renamings) }
   claim if fails {
     any renaming in renamings {
       any number: Number { renaming.has_problem(number, renamings) }
     }
   }
 
-  // No renaming is dropped.
-  claim if succeeds {
-    every renaming in renamings {
-      every number: Number {
-        any rule in result.rules { rule.serves(renaming, number, renamings) }
-      }
-    }
-  }
-
   var by_words = Map<List<Text>, Rule>()
   for position, renaming in renamings {
     invariant every key, rule in by_words { rule.is_from(renamings) and rule.from.key() == key }
-    invariant every done in renamings[..position] {
-      every number: Number {
-        any _, rule in by_words { rule.serves(done, number, renamings) }
-      }
-    }
+    invariant serve_all(by_words.values(), renamings[..position], renamings)
 
     for at, number in Number.all {
       invariant every key, rule in by_words { rule.is_from(renamings) and rule.from.key() == key }
-      invariant every done in renamings[..position] {
-        every each: Number {
-          any _, rule in by_words { rule.serves(done, each, renamings) }
-        }
-      }
-
+      invariant serve_all(by_words.values(), renamings[..position], renamings)
       invariant every each in Number.all[..at] {
         any _, rule in by_words { rule.serves(renaming, each, renamings) }
       }
@@ -277,6 +261,14 @@ spec fn Rule.is_from(self, renamings: [Renaming]) -> Bool {
     and phrases.parse(renamings[@renaming].to.form(@number)) == some(@to)
 }
 
+spec fn serve_all(rules: [Rule], wanted: [Renaming], renamings: [Renaming]) -> Bool {
+  every renaming in wanted {
+    every number: Number {
+      any rule in rules { rule.serves(renaming, number, renamings) }
+    }
+  }
+}
+
 // The rule is for the same words, and gives the same term, unless it's the renaming's other number.
 spec fn Rule.serves(self, renaming: Renaming, number: Number, renamings: [Renaming]) -> Bool {
   phrases.parse(renaming.from.form(number)) is some(from)
@@ -299,7 +291,8 @@ spec fn Renaming.has_problem(self, number: Number, renamings: [Renaming]) -> Boo
   }
 }
 
-// Only winners are changed, and each one is, unless it's to stay as it's written.
+// Only winners are changed, and each one is, unless it's to stay as it's written. `is_of` says that
+// a winner was ranked by the number of words in its rule's term.
 spec fn Renamer.renames_exactly(
   self,
   winners: [Occurrence],
