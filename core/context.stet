@@ -11,7 +11,13 @@ import ./words
 // The nearest word on one side, which is empty if there's none, and what's visible in between.
 data Neighbor { word: Str, gap: Text }
 
-pub type Context { previous: Neighbor, next: Neighbor, has_hump: Bool, is_known_prose: Bool }
+pub type Context {
+  previous: Neighbor,
+  next: Neighbor,
+  has_hump_before: Bool,
+  has_hump_after: Bool,
+  is_known_prose: Bool,
+}
 
 fn is_outside_words(c: Char) -> Bool { words.kind_of(c) is :other | :invisible }
 
@@ -23,14 +29,15 @@ pub fn Context.new(text: Str, found: Occurrence, is_known_prose: Bool) -> Contex
   Context {
     previous: Neighbor { word: words.last_piece(before), gap: words.visible(gap_before) },
     next: Neighbor { word: words.first_piece(after), gap: words.visible(gap_after) },
-    has_hump: phrases.is_hump(text, found.start) or phrases.is_hump(text, found.end),
+    has_hump_before: phrases.is_hump(text, found.start),
+    has_hump_after: phrases.is_hump(text, found.end),
     is_known_prose,
   }
 }
 
 // Returns how the longer name that the occurrence is part of joins its words, if there is one.
 pub fn Context.join(self) -> Join? {
-  if @has_hump { return :humps }
+  if @has_hump_before or @has_hump_after { return :humps }
   for separator in ["_", "-"] {
     if @previous.is_joined_by(separator) or @next.is_joined_by(separator) {
       return :separator(separator)
@@ -43,6 +50,21 @@ pub fn Context.join(self) -> Join? {
 
 fn Neighbor.is_joined_by(self, separator: Str) -> Bool {
   not @word.is_empty() and (@gap == separator or (separator == "_" and @gap == "__"))
+}
+
+// Whether a letter comes right before the occurrence, and no hump parts them, as in "show404".
+pub fn Context.runs_on(self) -> Bool { @previous.is_adjacent_letter() and not @has_hump_before }
+
+pub fn Context.runs_on_from_capital(self) -> Bool {
+  @runs_on() and words.last_kind(@previous.word) is :upper
+}
+
+pub fn Context.touches_letter(self) -> Bool {
+  @previous.is_adjacent_letter() or @next.is_adjacent_letter()
+}
+
+fn Neighbor.is_adjacent_letter(self) -> Bool {
+  @gap.is_empty() and words.first_kind(@word) is :lower | :upper
 }
 
 const signs_before: List<Text> = ["_", "$", "@", "#", ".", "/", "<", "`", "::", "->"]
@@ -72,7 +94,9 @@ pub fn Context.starts_sentence(self) -> Bool {
 }
 
 // These return none unless the word is in the same name or the same run of prose.
-pub fn Context.previous_case(self, join: Join) -> Case? { @previous.case(join) }
+pub fn Context.previous_case(self, join: Join) -> Case? {
+  if @runs_on() { casing.case_of(@previous.word) } else { @previous.case(join) }
+}
 
 pub fn Context.next_case(self, join: Join) -> Case? { @next.case(join) }
 

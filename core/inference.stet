@@ -46,17 +46,26 @@ pub fn infer(document: Document, found: Occurrence, from: Phrase, to: Phrase) ->
   capitals = Capitals.read(sample.parts, from)
   shown = sample.join(document.text[found.start..found.end], from, to) else context.join()
   join = shown else document.lone_join(sample.parts[0], context, capitals, to)
-  Inferred {
-    style: capitals.style(join, context, to),
-    is_guess: shown is none and to.words.size > 1,
+  var style = capitals.style(join, context, to)
+  if context.runs_on() and words.first_kind(to.words[0]) is :lower | :upper {
+    style.set_off(follows_capital: context.runs_on_from_capital())
   }
+
+  Inferred { style, is_guess: shown is none and to.words.size > 1 }
 }
 
 fn Document.lone_join(self, word: Str, context: Context, capitals: Capitals, to: Phrase) -> Join {
   case = capitals.literal
+
+  // The capitals of "enable2FA" or "S3URL" don't make it a constant, as they do "ENABLE2FA".
+  if context.touches_letter() and case is :upper and not context.runs_on_from_capital() {
+    return :humps
+  }
+
   match @convention {
     :snake_case | :camel_case => identifier_join(@convention, case)
-    :inferred if context.is_code() => identifier_join(@usage.convention(to), case)
+    :inferred | :prose if context.is_code() or context.touches_letter() =>
+      identifier_join(@usage.convention(to), case)
     :inferred if to.has_humps() => {
       // Nothing tells a brand such as "macOS" from a name in code such as "guineaPig". So the term
       // is only kept as given where that would suit both.

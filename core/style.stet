@@ -19,6 +19,7 @@ pub data Style {
   acronyms: List<Text>,      // A new word that's one of these is written just as it is here.
   keeps_own_capitals: Bool,  // Whether a word such as "API" is written as it was given.
   has_small_s: Bool,         // Whether a plural in capitals is written like "URLs".
+  lead: Text = "",           // What's written before the first word.
 }
 
 // These stay small in the middle of a title, as in "Bill of Lading".
@@ -27,13 +28,28 @@ const small_words: List<Text> = [
 ]
 
 pub fn Style.write(self, phrase: Phrase) -> Text {
-  var written = @word(phrase, 0)
+  var written = @lead + @word(phrase, 0)
   for at in 0..phrase.gaps.size {
     written.add(@gap(phrase, at))
     written.add(@word(phrase, at + 1))
   }
 
   written
+}
+
+// Keeps the phrase from running into the word before it. A digit needs nothing to part it from a
+// letter, as in "show404Page", but a letter in its place does.
+pub fn Style.set_off(edit self, follows_capital: Bool) {
+  match @join {
+    :humps => {
+      @first = :title
+      if follows_capital { @keeps_own_capitals = false }
+    }
+    :separator(separator) => @lead = separator
+    :spaces(_) => @lead = " "
+    :as_given => @lead = "_"
+    :run_together => {}
+  }
 }
 
 pub fn Join.is_prose(self) -> Bool { self is :spaces(_) or self is :as_given }

@@ -16,6 +16,17 @@ test "a term that touches a letter is part of a name, and gets no space" {
   expect renamed("s3URL", [("S3", "blob store")]) == "blobStoreURL"
 }
 
+test "the word before is parted in the occurrence's own way, and only from a letter" {
+  expect renamed("ENABLE2FA, HTTP404, my_show404", [("2FA", "zip code"), ("404", "miss")])
+    == "ENABLE_ZIP_CODE, HTTP_MISS, my_show_miss"
+  expect renamed("error404 page, my404.page_id", [("404 page", "hint"), ("404.page_id", "a.b_c")])
+    == "error hint, my_a.b_c"
+  expect renamed("my3dmodel", [("3D model", "mesh file")]) == "mymeshfile"
+  expect renamed("get2FA, my_get2FA, HTTP2FANow", [("2FA", "3FA")])
+    == "get3FA, my_get3FA, HTTP3FANow"
+  expect renamed("get2FA", [("2FA", "MFA")]) == "getMFA"
+}
+
 // Each is an old term, and one of its spellings in a name.
 const spellings: List<(Text, Text)> = [
   ("2FA", "2FA"),
