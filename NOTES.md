@@ -32,6 +32,7 @@ Writing
 - Only the term is rewritten, and not an "a", "an" or apostrophe beside it.
 - An old term whose plural is its singular is taken as singular, and marked as a guess if the new forms differ.
 - A replacement that equals what was there isn't listed as a change.
+- Where an occurrence joins its words in several ways, its first separator joins all the new ones, so "lineItem_price" becomes "cart_row_cost". But one that's joined just as its term was given gets a new term with separators as that was given.
 - A lone word in code follows the convention that more of the text's names use. In a tie it's snake case, unless the new term was given with humps.
 - An occurrence that touches a letter is part of a name under any convention. A new term is parted from a word that a digit followed, so "show404Page" becomes "showErrorScreen" and "HTTP404" becomes "HTTP_MISS", unless the old words were run together. Nothing is put after it, so "sha256sum" becomes "blakesum".
 - A lone word in prose is joined as the new term was given. README.md has the rule for a new term with humps, such as "MySQL". There an old acronym, as in "the URL", begins with a capital, but its style isn't all capitals unless the words around it are.

@@ -31,9 +31,10 @@ pub type Capitals {
   is_respelled: Bool,  // An acronym of the term is written another way, as "url" is for "URL".
 }
 
-// `parts` are the occurrence's words, of which some may be run together.
-pub fn Capitals.read(parts: [Text], from: Phrase) -> Capitals {
-  require parts.size > 0
+// `parts` are the occurrence's words, of which some may be run together, and `gaps` are what's
+// between them.
+pub fn Capitals.read(parts: [Text], gaps: [Text], from: Phrase) -> Capitals {
+  require parts.size == gaps.size + 1
 
   var cases = parts.map(casing.case_of), acronyms = List<Text>(), is_respelled = false
   var literal = cases[0] else if parts[0] == unicode.lower(parts[0]) { :lower } else { :upper }
@@ -45,6 +46,13 @@ pub fn Capitals.read(parts: [Text], from: Phrase) -> Capitals {
       cases[at] = none
     } else if has_spelling {
       is_respelled = true
+    }
+  }
+
+  // The capital of "test_lineItem" is only there to make a hump, which a separator will replace.
+  if gaps.any(gap => not gap.is_empty()) {
+    for at, gap in gaps {
+      if gap.is_empty() and cases[at + 1] is some(:title) { cases[at + 1] = none }
     }
   }
 

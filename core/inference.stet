@@ -43,7 +43,7 @@ pub fn infer(document: Document, found: Occurrence, from: Phrase, to: Phrase) ->
 
   sample = Sample.new(document.text, found)
   context = Context.new(document.text, found, is_known_prose: document.convention is :prose)
-  capitals = Capitals.read(sample.parts, from)
+  capitals = Capitals.read(sample.parts, sample.gaps, from)
   shown = sample.join(document.text[found.start..found.end], from, to) else context.join()
   join = shown else document.lone_join(sample.parts[0], context, capitals, to)
   var style = capitals.style(join, context, to)
