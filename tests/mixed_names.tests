@@ -24,3 +24,8 @@ test "with a separator in it, a name gets the answer that it would if it had no 
   pair = ("big line load list", each("row", "cart row", "new cart row cost", "API key"))
   expect renamed(mixed, [pair]) == renamed(plain, [pair])
 }
+
+test "a term that's given with an underscore and a hump keeps its words" {
+  expect renamed("m_lineItem, M_LINE_ITEM, mLineItem", [("m_lineItem", "m_cartRow")])
+    == "m_cartRow, M_CART_ROW, mCartRow"
+}
