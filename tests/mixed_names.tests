@@ -29,3 +29,18 @@ test "a term that's given with an underscore and a hump keeps its words" {
   expect renamed("m_lineItem, M_LINE_ITEM, mLineItem", [("m_lineItem", "m_cartRow")])
     == "m_cartRow, M_CART_ROW, mCartRow"
 }
+
+const old_names: List<Text> = ["get_line_item", "get_lineItem", "getLine_item", "getLineItem"]
+const new_names: List<Text> = ["add_cart_row", "add_cartRow", "addCart_row", "addCartRow"]
+
+test "a term that's given as a name has the same words, however they're joined" {
+  text = "get line item, Get Line Items, get_line_item, GET_LINE_ITEM, get-line-item, GetLineItem"
+  expect renamed(text, [(each(old_names), each(new_names))])
+    == "add cart row, Add Cart Rows, add_cart_row, ADD_CART_ROW, add-cart-row, AddCartRow"
+}
+
+test "a mixed name that's spelled as it was given becomes the new name as that was given" {
+  from = each("get_lineItem", "getLine_item", "get_userID", "m_bigLineItem")
+  to = each("add_cartRow", "addCart_row", "add_accountID", "add_row", "m_newCartRow", "row")
+  expect renamed("x.{from}()", [(from, to)]) == "x.{to}()"
+}
