@@ -20,6 +20,7 @@ Finding
 - The letter of an escape is part of the next word.
 - "lineitem", "line.item" and "line/item" are spellings of "line item".
 - Case and the encoding of accents are ignored, but accents aren't. Invisible characters are ignored, and those inside an occurrence go with it.
+- A term's humps part its words if it has no separator but underscores, as in "m_lineItem". In "GitHub account" or "cart.lineItem" they're only spelling.
 - A one-word term is found across a hump, so "username" finds "userName", but never across a separator.
 - A term's words may be joined by spaces, underscores, one hyphen, dot or slash, or one line break, which may be inside a comment that's marked by `//`, `#`, `--`, `>` or an indented `*`.
 - A term isn't found across a space, dot or slash that parts two longer names, as in "first_line item" or "line.itemCount".

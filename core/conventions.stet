@@ -30,7 +30,12 @@ pub fn Usage.of(text: Str) -> Usage {
 
 // In a tie, the way that the new term was given decides.
 pub fn Usage.convention(self, to: Phrase) -> Convention {
-  is_camel = if @camel_names == @snake_names { to.has_humps() } else { @camel_names > @snake_names }
+  is_camel = if @camel_names == @snake_names {
+    to.has_only_humps()
+  } else {
+    @camel_names > @snake_names
+  }
+
   if is_camel { :camel_case } else { :snake_case }
 }
 

@@ -66,7 +66,7 @@ fn Document.lone_join(self, word: Str, context: Context, capitals: Capitals, to:
     :snake_case | :camel_case => identifier_join(@convention, case)
     :inferred | :prose if context.is_code() or context.touches_letter() =>
       identifier_join(@usage.convention(to), case)
-    :inferred if to.has_humps() => {
+    :inferred if to.has_only_humps() => {
       // Nothing tells a brand such as "macOS" from a name in code such as "guineaPig". So the term
       // is only kept as given where that would suit both.
       is_all_capitals = capitals.style(:as_given, context, to).first is :upper
@@ -93,7 +93,7 @@ fn Sample.join(self, whole: Str, from: Phrase, to: Phrase) -> Join? {
 
   // No one separator would turn "cart.line_item" into "cart.order_entry".
   is_mixed = @gaps == from.gaps and @gaps.any(gap => gap != @gaps[0])
-  if is_mixed and not to.has_spaces() and not to.has_humps() { return :as_given }
+  if is_mixed and not to.has_spaces() and not to.has_only_humps() { return :as_given }
 
   // When "e-mail" becomes "text message", neither "e-mail" nor "email" shows a style.
   is_prose = from.has_spaces() or to.has_spaces()

@@ -30,21 +30,28 @@ pub fn parse(text: Str) -> Phrase? {
     rest = after_gap
   }
 
-  // Beside a separator, as in "GitHub account", a hump is only part of a word's spelling.
-  if found is [word] { split_at_humps(word) } else { Phrase { words: found, gaps } }
+  // Beside any other separator, as in "GitHub account", a hump is only part of a word's spelling.
+  phrase = Phrase { words: found, gaps }
+  is_name = phrase.gaps.all(gap => gap.chars.all(c => c == '_'))
+  if is_name { phrase.split_at_humps() } else { phrase }
 }
 
-fn split_at_humps(text: Str) -> Phrase {
-  var found = List<Text>(), start: Size = 0
-  for at in 1..text.size {
-    if is_hump(text, at) {
-      found.push(text[start..at])
-      start = at
+fn Phrase.split_at_humps(self) -> Phrase {
+  var found = List<Text>(), gaps = List<Text>()
+  for position, word in @words {
+    var start: Size = 0
+    for at in 1..word.size {
+      if is_hump(word, at) {
+        found.push(word[start..at])
+        gaps.push("")
+        start = at
+      }
     }
+
+    found.push(word[start..])
+    if position < @gaps.size { gaps.push(@gaps[position]) }
   }
 
-  gaps = List.filled(found.size, Text(""))
-  found.push(text[start..])
   Phrase { words: found, gaps }
 }
 
@@ -72,8 +79,8 @@ pub fn Phrase.key(self) -> List<Text> { @words.map(word => words.key_of(word)) }
 // A phrase with spaces is prose, so its hyphens and other punctuation belong to its spelling.
 pub fn Phrase.has_spaces(self) -> Bool { @gaps.any(gap => gap.has(' ')) }
 
-// A phrase is only split at humps if it has no separator.
-pub fn Phrase.has_humps(self) -> Bool { @gaps.has("") }
+// Whether it has humps and no separator.
+pub fn Phrase.has_only_humps(self) -> Bool { @gaps.has("") and @gaps.all(gap => gap.is_empty()) }
 
 // In a phrase with underscores, such as "LINE_ITEM", capitals are only a style.
 pub fn Phrase.has_own_capitals(self, at: Size) -> Bool {

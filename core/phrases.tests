@@ -4,6 +4,7 @@ test "a term may be given in any style" {
   expect parse(" line \t item\n") == Phrase { words: ["line", "item"], gaps: [" "] }
   expect parse("LINE_ITEM") == Phrase { words: ["LINE", "ITEM"], gaps: ["_"] }
   expect parse("lineItem") == Phrase { words: ["line", "Item"], gaps: [""] }
+  expect parse("m_lineItem") == Phrase { words: ["m", "line", "Item"], gaps: ["_", ""] }
   expect parse("end-user plan") == Phrase { words: ["end", "user", "plan"], gaps: ["-", " "] }
   expect parse("St. Louis") == Phrase { words: ["St", "Louis"], gaps: [". "] }
 }

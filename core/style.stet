@@ -78,7 +78,10 @@ fn Style.cased_word(self, phrase: Phrase, at: Size) -> Text {
   }
 
   // In prose, the humps of "macOS" are one word's spelling.
-  if @join is :as_given and phrase.has_humps() { return word }
+  if @join is :as_given and phrase.has_only_humps() { return word }
+
+  // Only its capital parts the "Item" of "m_lineItem" from the word before it.
+  if @join is :as_given and at > 0 and phrase.gaps[at - 1].is_empty() { return word }
 
   // A name in camel case begins with a small letter, even if that's part of an acronym.
   if case is :lower and @join is :humps { return case.write(word) }
