@@ -6,3 +6,31 @@ test "a line break doesn't take the place of the new term's own punctuation" {
   expect renamed("a line\nitem", [("line item", "end-user plan")]) == "a end-user\nplan"
   expect renamed("Line\nItem", [("line item", "St. Louis")]) == "St.\nLouis"
 }
+
+const new_terms: List<Text> = [
+  "cart row",
+  "new cart row cost",
+  "end-user plan",
+  "cheap e-mail",
+  "end-user e-mail",
+  "node.js app",
+  "st. louis",
+  "the .net app",
+  "read/write lock file",
+  "cart_row",
+  "cartRow",
+]
+
+test "a line break only ever takes the place of a space, and is kept" {
+  old_words = each("line item", "big line item", "big line item list").words().list()
+  (margin, line_break) = each(("", "\n"), ("", "\r\n  "), ("// ", "\n// "))
+  from = old_words.join(" ")
+  to = each(new_terms)
+  unwrapped = renamed("{margin}{from}", [(from, to)])
+  for at in 1..old_words.size {
+    text = "{margin}{old_words[..at].join(" ")}{line_break}{old_words[at..].join(" ")}"
+    wrapped = renamed(text, [(from, to)])
+    expect wrapped.replace(line_break, " ") == unwrapped
+    expect wrapped.count(line_break) == 1
+  }
+}
