@@ -41,4 +41,4 @@ Writing
 - A capital that was given as a one-letter first word gives no capital in code, or in a longer hyphenated name, even where a sentence could start: "T-shirt-size" becomes "top-size".
 - A term that's only one letter takes its case from the words around it when the text has a capital.
 - Small words such as "of" stay small inside a title.
-- A line break inside an occurrence is kept, unless the new term is one word.
+- A line break inside an occurrence is kept in place of a space of the new term, unless that's one word.

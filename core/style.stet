@@ -104,17 +104,19 @@ fn Style.gap(self, phrase: Phrase, at: Size) -> Text {
   }
 }
 
-// A line that was wrapped inside the old term is wrapped at the nearest gap of the new one.
+// A line that was wrapped inside the old term is wrapped at the nearest space of the new one.
 fn space(old_gaps: [Text], at: Size, phrase: Phrase) -> Text {
   require at < phrase.gaps.size
 
-  own = phrase.gaps[at]
-  is_last = at == phrase.gaps.size - 1
-  nearest = old_gaps[min(at, old_gaps.size)..]
+  // In a term that has spaces, the rest of a gap is spelling. In any other, each gap is a space.
+  gaps = if phrase.has_spaces() { phrase.gaps } else { List.filled(phrase.gaps.size, Text(" ")) }
+  (before, rest) = gaps[at].cut_last(' ')
+  after = rest else return gaps[at]
+
+  is_last = not gaps[at + 1..].any(gap => gap.has(' '))
+  nearest = old_gaps[min(gaps[..at].count(gap => gap.has(' ')), old_gaps.size)..]
   wrap = nearest.first_items(if is_last { nearest.size } else { 1 }).first_where(is_wrap)
-  if wrap is some(line_break) { return line_break }
-  if own != " " and phrase.has_spaces() { return own }
-  nearest.first() else " "
+  "{before}{wrap else nearest.first() else " "}{after}"
 }
 
 fn is_wrap(gap: Text) -> Bool { gap.chars.any(search.is_line_break) }
