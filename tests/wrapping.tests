@@ -34,3 +34,9 @@ test "a line break only ever takes the place of a space, and is kept" {
     expect wrapped.count(line_break) == 1
   }
 }
+
+test "a term is found when it's wrapped from the first line of a comment" {
+  pairs = [("line item", "cart row"), ("item", "thing")]
+  expect renamed("/* A line\n * item */", pairs) == "/* A cart\n * row */"
+  expect renamed("\u{feff}// A line\n// item", pairs) == "\u{feff}// A cart\n// row"
+}
