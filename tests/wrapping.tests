@@ -40,3 +40,31 @@ test "a term is found when it's wrapped from the first line of a comment" {
   expect renamed("/* A line\n * item */", pairs) == "/* A cart\n * row */"
   expect renamed("\u{feff}// A line\n// item", pairs) == "\u{feff}// A cart\n// row"
 }
+
+// Each has what begins a comment, and what begins its later lines.
+const comments: List<(Text, Text)> = [
+  ("//", "//"),
+  ("///", "///"),
+  ("#", "#"),
+  ("--", "--"),
+  (">", ">"),
+  ("/*", " *"),
+  ("/**", " *"),
+]
+
+test "a term is found across any two lines of a comment, whatever is invisible in them" {
+  (opening, margin) = each(comments)
+  indent = each("", "  ", "\t")
+  start = each("{indent}{opening}", "x\n{indent}{opening}", "{indent}{opening} x\n{indent}{margin}")
+  text = "{start} a line\n{indent}{margin} item"
+  expected = text.replace("line", "cart").replace("item", "row")
+  for at in 0..=text.size {
+    hidden = "{text[..at]}\u{feff}{text[at..]}"
+    expect renamed(hidden, [("line item", "cart row")]).replace("\u{feff}", "") == expected
+  }
+}
+
+test "a star after a comment has ended is no margin" {
+  text = "/* Tax */ x = line\n  * item"
+  expect renamed(text, [("line item", "cart row")]) == text
+}
