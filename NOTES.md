@@ -22,7 +22,7 @@ Finding
 - Case and the encoding of accents are ignored, but accents aren't. Invisible characters are ignored, and those inside an occurrence go with it.
 - A term's humps part its words if it has no separator but underscores, as in "m_lineItem". In "GitHub account" or "cart.lineItem" they're only spelling.
 - A one-word term is found across a hump, so "username" finds "userName", but never across a separator.
-- A term's words may be joined by spaces, underscores, one hyphen, dot or slash, or one line break, which may be inside a comment that's marked by `//`, `#`, `--`, `>` or an indented `*`.
+- A term's words may be joined by spaces, underscores, one hyphen, dot or slash, or one line break, which may be inside a comment that's marked by `//`, `#`, `--`, `>` or an indented `*`. The comment has to begin its line, and `/*` may open one with stars.
 - A term isn't found across a space, dot or slash that parts two longer names, as in "first_line item" or "line.itemCount".
 - A term of several words is also found without its apostrophes, and identifiers are written without them.
 - In an overlap with equal words, the first occurrence wins, and then the longer. One that has lost blocks no other.

@@ -289,7 +289,9 @@ fn wraps_comment(before: Str, gap: Str) -> Bool {
   sign = margin.trim()
   is_sign = sign is "//" | "///" | "#" | "--" | ">" or (sign == "*" and not margin.starts_with("*"))
   if not is_sign or not line_end.is_blank() or margin.has('\n') { return false }
-  (before.cut_last('\n').1 else before).trim_start().starts_with(sign)
+  line = words.visible(before.cut_last('\n').1 else before)
+  opens_block = sign == "*" and line.trim_start().starts_with("/*") and not line.contains("*/")
+  opens_block or line.trim_start().starts_with(sign)
 }
 
 // "first_line item_count" and "line.itemCount" are each two names, and neither holds a line item.
