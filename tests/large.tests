@@ -21,3 +21,8 @@ test "many renamings" {
   text = List.filled_by(5000, n => "old_{n}_name").join(" ")
   expect rename.all(text, renamings).text == text.replace("old", "new")
 }
+
+test "many lines of comment signs, with a term that begins with that sign" {
+  text = "#\n".repeat(200_000)
+  expect renamed(text, [("#todo", "#later")]) == text
+}
