@@ -26,3 +26,9 @@ test "many lines of comment signs, with a term that begins with that sign" {
   text = "#\n".repeat(200_000)
   expect renamed(text, [("#todo", "#later")]) == text
 }
+
+test "a long run of places where a term might begin, whatever is between them" {
+  start = each("#", "*", ">", "a")
+  text = "{start}{each(" ", "_", "\n")}".repeat(50_000)
+  expect renamed(text, [("{start} b", "c")]) == text
+}
