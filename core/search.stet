@@ -190,14 +190,16 @@ fn Index.find_at(self, text: Str, start: Size) -> List<Occurrence> {
 }
 
 // Measures the separators that a text starts with. After a line break, they may include the margin
-// of a comment.
+// of a comment. That ends with its line, or each of many lines of "#" would measure all the rest.
 fn gap_size(text: Str) -> Size {
   claim text.is_boundary(result)
 
-  separators = unicode.split_prefix_where(text, is_in_gap).0
+  (separators, rest) = unicode.split_prefix_where(text, is_in_gap)
   if not separators.has('\n') { return separators.size }
-  unicode.split_prefix_where(text, c => is_in_gap(c) or c is '#' | '*' | '>').0.size
+  separators.size + unicode.split_prefix_where(rest, is_in_margin).0.size
 }
+
+fn is_in_margin(c: Char) -> Bool { c is '#' | '*' | '>' or (is_in_gap(c) and c != '\n') }
 
 fn is_in_gap(c: Char) -> Bool { phrases.is_separator(c) or words.is_invisible(c) }
 
