@@ -57,3 +57,8 @@ test "a single capital or a number doesn't set the case" {
   expect renamed("an S3 bucket, s3_bucket, myS3Bucket", [("S3 bucket", "blob store")])
     == "an blob store, blob_store, myBlobStore"
 }
+
+test "an acronym beside another isn't taken for shouting" {
+  expect renamed("Set the API URL. URL IDs are unique.", [("URL", "link")])
+    == "Set the API link. Link IDs are unique."
+}
