@@ -1,4 +1,6 @@
-import ./helpers { renamed }
+import rename
+
+import ./helpers { renamed, renaming }
 
 test "an old acronym's capitals don't spread to the new term" {
   (before, after) = each(
@@ -61,4 +63,21 @@ test "a single capital or a number doesn't set the case" {
 test "an acronym beside another isn't taken for shouting" {
   expect renamed("Set the API URL. URL IDs are unique.", [("URL", "link")])
     == "Set the API link. Link IDs are unique."
+}
+
+test "one or two acronyms beside another make no difference, in a sentence or in shouting" {
+  (before, after) = (each("", "API ", "REST API "), each("", " ID", " ID TTL"))
+  (sentence, expected) = each(
+    ("Set the <URL>.", "web link"),
+    ("the <URLs>, then", "web links"),
+    ("set the <URL> now", "web link"),
+    ("so, <URL> is set", "web link"),
+    ("SET THE <URL>.", "WEB LINK"),
+    ("so, <URL> IS SET", "WEB LINK"),
+    ("we said: SET THE <URL> NOW, and left", "WEB LINK"),
+  )
+
+  text = sentence.replace("<", before).replace(">", after)
+  changes = rename.all(text, [renaming("URL", "web link")]).changes
+  expect (text, changes.map(change => change.after)) == (text, [expected])
 }
