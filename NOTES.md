@@ -36,7 +36,7 @@ Writing
 - Where an occurrence joins its words in several ways, its first separator joins all the new ones, so "lineItem_price" becomes "cart_row_cost". But one that's joined just as its term was given gets a new term with separators as that was given.
 - A lone word in code follows the convention that more of the text's names use. In a tie it's snake case, unless the new term was given with humps.
 - An occurrence that touches a letter is part of a name under any convention. A new term is parted from a word that a digit followed, so "show404Page" becomes "showErrorScreen" and "HTTP404" becomes "HTTP_MISS", unless the old words were run together. Nothing is put after it, so "sha256sum" becomes "blakesum".
-- A lone word in prose is joined as the new term was given. README.md has the rule for a new term with humps, such as "MySQL". There an old acronym, as in "the URL", begins with a capital, but its style isn't all capitals unless the words around it are.
+- A lone word in prose is joined as the new term was given. README.md has the rule for a new term with humps, such as "MySQL". There an old acronym, as in "the URL", begins with a capital, but its style isn't all capitals unless the words around it are. One or two words in capitals beside it are taken for acronyms if an ordinary word comes next, as in "the REST API URL".
 - A new word's own capitals, as in "API" or "GitHub issue", are kept in prose, and in an identifier only if the old term had an acronym there. A capital at the start of a word isn't its own, so "Python script" may become "python script".
 - A capital that was given as a one-letter first word gives no capital in code, or in a longer hyphenated name, even where a sentence could start: "T-shirt-size" becomes "top-size".
 - A term that's only one letter takes its case from the words around it when the text has a capital.

@@ -102,11 +102,11 @@ fn Capitals.first_from(self, join: Join, context: Context) -> Case {
 }
 
 fn Capitals.case_around(self, join: Join, context: Context) -> Case {
-  previous = context.previous_case(join)
-  next = context.next_case(join)
-  if not join.is_prose() { return previous else next else @literal }
+  if not join.is_prose() {
+    return context.previous_case(join) else context.next_case(join) else @literal
+  }
 
-  match (previous, next) {
+  match context.prose_cases() {
     (some(:upper), some(:upper) | none) | (none, some(:upper)) => :upper
     (some(:title), some(:title)) => :title
     else => :lower

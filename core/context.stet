@@ -8,8 +8,23 @@ import ./search { Occurrence }
 import ./style { Join }
 import ./words
 
-// The nearest word on one side, which is empty if there's none, and what's visible in between.
-data Neighbor { word: Str, gap: Text }
+// The nearest word on one side, which is empty if there's none, what's visible in between, and the
+// text past that word.
+data Neighbor { word: Str, gap: Text, beyond: Str }
+
+fn neighbor_before(text: Str) -> Neighbor {
+  (rest, gap) = unicode.split_suffix_where(text, is_outside_words)
+  word = words.last_piece(rest)
+  Neighbor { word, gap: words.visible(gap), beyond: rest.trim_suffix(word) }
+}
+
+fn neighbor_after(text: Str) -> Neighbor {
+  (gap, rest) = unicode.split_prefix_where(text, is_outside_words)
+  word = words.first_piece(rest)
+  Neighbor { word, gap: words.visible(gap), beyond: rest.trim_prefix(word) }
+}
+
+fn is_outside_words(c: Char) -> Bool { words.kind_of(c) is :other | :invisible }
 
 pub type Context {
   previous: Neighbor,
@@ -19,16 +34,12 @@ pub type Context {
   is_known_prose: Bool,
 }
 
-fn is_outside_words(c: Char) -> Bool { words.kind_of(c) is :other | :invisible }
-
 pub fn Context.new(text: Str, found: Occurrence, is_known_prose: Bool) -> Context {
   proved require found.is_in(text)
 
-  (before, gap_before) = unicode.split_suffix_where(text[..found.start], is_outside_words)
-  (gap_after, after) = unicode.split_prefix_where(text[found.end..], is_outside_words)
   Context {
-    previous: Neighbor { word: words.last_piece(before), gap: words.visible(gap_before) },
-    next: Neighbor { word: words.first_piece(after), gap: words.visible(gap_after) },
+    previous: neighbor_before(text[..found.start]),
+    next: neighbor_after(text[found.end..]),
     has_hump_before: phrases.is_hump(text, found.start),
     has_hump_after: phrases.is_hump(text, found.end),
     is_known_prose,
@@ -103,4 +114,25 @@ pub fn Context.next_case(self, join: Join) -> Case? { @next.case(join) }
 fn Neighbor.case(self, join: Join) -> Case? {
   is_joined = if join is :separator(separator) { @gap == separator } else { @gap == " " }
   if is_joined { casing.case_of(@word) } else { none }
+}
+
+// Returns the case of the prose before the occurrence and after it.
+pub fn Context.prose_cases(self) -> (Case?, Case?) {
+  (@previous.prose_case(neighbor_before), @next.prose_case(neighbor_after))
+}
+
+// More words in capitals than this are taken for shouting, whatever comes past them.
+const max_acronyms_in_a_row = 2
+
+// Words in capitals are only acronyms if the prose goes on without them, as in "the REST API URL".
+fn Neighbor.prose_case(self, outward: fn(Str) -> Neighbor) -> Case? {
+  var case = @case(:as_given), beyond = @beyond
+  for _ in 0..max_acronyms_in_a_row {
+    if case is not some(:upper) { break }
+    further = outward(beyond)
+    case = further.case(:as_given) else break
+    beyond = further.beyond
+  }
+
+  case
 }
