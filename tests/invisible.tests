@@ -40,3 +40,15 @@ test "an invisible character changes nothing, wherever it stands" (
     expect (hidden, seen(hidden, convention)) == (hidden, expected)
   }
 }
+
+test "the encoding of an emoji or an accent changes nothing" (seed: u64, convention: Convention) {
+  var rng = random.new(seed)
+  text = List.filled_by(6, _ => fragments[rng.below(fragments.size)]).join("")
+  for (whole, marked) in [("⚠", "⚠\u{fe0f}"), ("é", "e\u{301}")] {
+    for at in 0..=text.size {
+      with_mark = "{text[..at]}{marked}{text[at..]}"
+      expect (with_mark, seen(with_mark, convention).replace(marked, whole))
+        == (with_mark, seen("{text[..at]}{whole}{text[at..]}", convention))
+    }
+  }
+}
