@@ -29,7 +29,7 @@ Finding
 - If "login" and "log in" are both renamed, the text "login" belongs to the first.
 
 Writing
-- Invisible characters, such as a byte order mark, have no part in an occurrence's style.
+- Invisible characters, such as a byte order mark or an emoji's variation selector, have no part in an occurrence's style.
 - Only the term is rewritten, and not an "a", "an" or apostrophe beside it.
 - An old term whose plural is its singular is taken as singular, and marked as a guess if the new forms differ.
 - A replacement that equals what was there isn't listed as a change.

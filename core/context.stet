@@ -13,7 +13,10 @@ import ./words
 data Neighbor { word: Str, gap: Text, beyond: Str }
 
 fn neighbor_before(text: Str) -> Neighbor {
-  (rest, gap) = unicode.split_suffix_where(text, is_outside_words)
+  // Marks that come right after the word are its own accents.
+  outside = unicode.split_suffix_where(text, is_outside_words).1
+  gap = unicode.split_prefix_where(outside, c => words.kind_of(c) is :mark | :invisible).1
+  rest = unicode.split_suffix_where(text.trim_suffix(gap), words.is_invisible).0
   word = words.last_piece(rest)
   Neighbor { word, gap: words.visible(gap), beyond: rest.trim_suffix(word) }
 }
@@ -24,7 +27,8 @@ fn neighbor_after(text: Str) -> Neighbor {
   Neighbor { word, gap: words.visible(gap), beyond: rest.trim_prefix(word) }
 }
 
-fn is_outside_words(c: Char) -> Bool { words.kind_of(c) is :other | :invisible }
+// A sign may have a mark, as many emoji do.
+fn is_outside_words(c: Char) -> Bool { words.kind_of(c) is :other | :invisible | :mark }
 
 pub type Context {
   previous: Neighbor,
