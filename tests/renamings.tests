@@ -92,3 +92,8 @@ test "a renaming may be repeated" {
   expect renamed("cats", [("cat", "dog"), ("Cat", "dog")]) == "dogs"
   expect renamed("sheep", [("sheep|sheep", "goat"), ("sheep|sheep", "goat")]) == "goat"
 }
+
+test "a term whose plural is its singular may be repeated in another spelling" {
+  expect renamed("sheep", [("sheep|sheep", "goat"), ("Sheep|Sheep", "goat")]) == "goat"
+  expect renamed("sheep", [("sheep|sheeps", "goat"), ("sheep|sheep", "goat")]) == "goat"
+}
