@@ -91,24 +91,22 @@ pub fn Renamer.new(renamings: [Renaming]) -> Renamer fails Problem {
     every rule in result.rules { rule.is_from(renamings) }
   }
 
-  // No renaming is dropped, and none is refused without a reason.
-  claim if succeeds { serve_all(result.rules, renamings, renamings) }
-  claim if fails {
-    any renaming in renamings {
-      any number: Number { renaming.has_problem(number, renamings) }
-    }
+  // No renaming is dropped, and they're refused exactly when there's a reason.
+  claim if succeeds { serve_all(result.rules, renamings) }
+  claim fails == any renaming in renamings {
+    any number: Number { renaming.has_problem(number, renamings) }
   }
 
   var by_words = Map<List<Text>, Rule>()
   for position, renaming in renamings {
     invariant every key, rule in by_words { rule.is_from(renamings) and rule.from.key() == key }
-    invariant serve_all(by_words.values(), renamings[..position], renamings)
+    invariant serve_all(by_words.values(), renamings[..position])
 
     for at, number in Number.all {
       invariant every key, rule in by_words { rule.is_from(renamings) and rule.from.key() == key }
-      invariant serve_all(by_words.values(), renamings[..position], renamings)
+      invariant serve_all(by_words.values(), renamings[..position])
       invariant every each in Number.all[..at] {
-        any _, rule in by_words { rule.serves(renaming, each, renamings) }
+        any _, rule in by_words { rule.serves(renaming, each) }
       }
 
       prove if phrases.parse(renaming.from.form(number)) is none
@@ -261,35 +259,36 @@ spec fn Rule.is_from(self, renamings: [Renaming]) -> Bool {
     and phrases.parse(renamings[@renaming].to.form(@number)) == some(@to)
 }
 
-spec fn serve_all(rules: [Rule], wanted: [Renaming], renamings: [Renaming]) -> Bool {
-  every renaming in wanted {
+spec fn serve_all(rules: [Rule], renamings: [Renaming]) -> Bool {
+  every renaming in renamings {
     every number: Number {
-      any rule in rules { rule.serves(renaming, number, renamings) }
+      any rule in rules { rule.serves(renaming, number) }
     }
   }
 }
 
-// The rule is for the same words, and gives the same term, unless it's the renaming's other number.
-spec fn Rule.serves(self, renaming: Renaming, number: Number, renamings: [Renaming]) -> Bool {
-  phrases.parse(renaming.from.form(number)) is some(from)
-    and from.key() == @from.key()
-    and (phrases.parse(renaming.to.form(number)) == some(@to)
-      or renamings.get(@renaming) == some(renaming))
+spec fn Rule.serves(self, renaming: Renaming, number: Number) -> Bool {
+  renaming.from.key(number) == some(@from.key()) and renaming.new_term(number) == some(@to)
 }
 
-// One of its terms is invalid, or another renaming gives its old term another new one.
+// One of its terms is invalid, or a renaming gives its old term another new one.
 spec fn Renaming.has_problem(self, number: Number, renamings: [Renaming]) -> Bool {
-  from = phrases.parse(@from.form(number)) else return true
-  to = phrases.parse(@to.form(number)) else return true
-  any other in renamings {
-    any other_number: Number {
-      other != self
-        and phrases.parse(other.from.form(other_number)) is some(other_from)
-        and other_from.key() == from.key()
-        and phrases.parse(other.to.form(other_number)) != some(to)
+  phrases.parse(@from.form(number)) is none
+    or phrases.parse(@to.form(number)) is none
+    or any other in renamings {
+      any other_number: Number {
+        other.from.key(other_number) == @from.key(number)
+          and other.new_term(other_number) != @new_term(number)
+      }
     }
-  }
 }
+
+// What's written for the old term in this number. If its two forms are the same, it's singular.
+spec fn Renaming.new_term(self, number: Number) -> Phrase? {
+  phrases.parse(if @from.key(number) == @from.key(:singular) { @to.singular } else { @to.plural })
+}
+
+spec fn Term.key(self, number: Number) -> List<Text>? { phrases.parse(@form(number))?.key() }
 
 // Only winners are changed, and each one is, unless it's to stay as it's written. `is_of` says that
 // a winner was ranked by the number of words in its rule's term.

@@ -97,3 +97,15 @@ test "a term whose plural is its singular may be repeated in another spelling" {
   expect renamed("sheep", [("sheep|sheep", "goat"), ("Sheep|Sheep", "goat")]) == "goat"
   expect renamed("sheep", [("sheep|sheeps", "goat"), ("sheep|sheep", "goat")]) == "goat"
 }
+
+test "the order of two renamings makes no difference to the answer, or to a refusal" {
+  old_terms: List<Text> = ["sheep|sheep", "Sheep|SHEEP", "sheep|sheeps", "ewe|sheep"]
+  new_terms: List<Text> = ["goat|goats", "goat|goat", "doe|goat", "doe|goats"]
+  a = renaming(each(old_terms), each(new_terms))
+  b = renaming(each(old_terms), each(new_terms))
+  expect preview_or_refusal([a, b]) == preview_or_refusal([b, a])
+}
+
+fn preview_or_refusal(renamings: [rename.Renaming]) -> Text {
+  rename.all("sheep, sheeps, ewe", renamings).preview() catch :conflict(_) { "refused" }
+}
