@@ -39,6 +39,8 @@ pub fn parse(text: Str) -> Phrase? {
 fn Phrase.split_at_humps(self) -> Phrase {
   var found = List<Text>(), gaps = List<Text>()
   for position, word in @words {
+    invariant found.size == gaps.size + if position == @words.size { 1 } else { 0 }
+
     var start: Size = 0
     for at in 1..word.size {
       if is_hump(word, at) {
