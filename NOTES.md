@@ -31,7 +31,8 @@ Finding
 Writing
 - Invisible characters, such as a byte order mark or an emoji's variation selector, have no part in an occurrence's style.
 - Only the term is rewritten, and not an "a", "an" or apostrophe beside it.
-- An old term whose plural is its singular is taken as singular, and marked as a guess if the new forms differ.
+- An old term whose plural is its singular is taken as singular, and marked as a guess if the new forms differ. Its new plural is never written, so it can't cause a conflict.
+- Two new terms conflict if they differ at all, even as "dog" and "Dog" do.
 - A replacement that equals what was there isn't listed as a change.
 - Where an occurrence joins its words in several ways, its first separator joins all the new ones, so "lineItem_price" becomes "cart_row_cost". But one that's joined just as its term was given gets a new term with separators as that was given.
 - A lone word in code follows the convention that more of the text's names use. In a tie it's snake case, unless the new term was given with humps.

@@ -109,31 +109,39 @@ pub fn Renamer.new(renamings: [Renaming]) -> Renamer fails Problem {
         any _, rule in by_words { rule.serves(renaming, each) }
       }
 
-      prove if phrases.parse(renaming.from.form(number)) is none
-          or phrases.parse(renaming.to.form(number)) is none {
-        renaming.has_problem(number, renamings)
-      }
-
-      rule = Rule {
-        from: renaming.from.phrase(number),
-        to: renaming.to.phrase(number),
-        renaming: position,
-        number,
-        is_number_known: true,
-      }
-
+      rule = renaming.rule(position, number)
       edit earlier = by_words.get_or_insert(rule.from.key(), rule)
-      if earlier.to == rule.to { continue }
-      prove if renamings[earlier.renaming] != renaming { renaming.has_problem(number, renamings) }
-      if renamings[earlier.renaming] != renaming { fail :conflict(renaming.from.form(number)) }
-
-      // A term whose plural is its singular, such as "sheep", keeps the singular's rule.
-      earlier.is_number_known = false
+      if earlier.to != rule.to { fail :conflict(renaming.from.form(number)) }
+      if not rule.is_number_known { earlier.is_number_known = false }
     }
   }
 
   rules = by_words.values()
+  proof served_renamings_agree(rules, renamings)
   Renamer { rules, index: Index.new(rules.map(rule => rule.from)) }
+}
+
+fn Renaming.rule(self, position: Size, number: Number) -> Rule fails Problem {
+  claim fails == (@is_invalid(number) or @is_invalid(:singular))
+  claim if succeeds { result.renaming == position and result.is_of(self) }
+  claim if succeeds { result.serves(self, number) }
+
+  from = @from.phrase(number)
+  to = @to.phrase(number)
+  singular = Rule {
+    from: @from.phrase(:singular),
+    to: @to.phrase(:singular),
+    renaming: position,
+    number: :singular,
+    is_number_known: true,
+  }
+
+  // A term whose plural is its singular, such as "sheep", keeps the singular's rule.
+  if from.key() == singular.from.key() {
+    Rule { ..singular, is_number_known: to == singular.to }
+  } else {
+    Rule { ..singular, from, to, number }
+  }
 }
 
 fn Term.form(self, number: Number) -> Str {
@@ -254,9 +262,13 @@ pub spec fn is_faithful(renamed: Renamed, original: [u8]) -> Bool {
 }
 
 spec fn Rule.is_from(self, renamings: [Renaming]) -> Bool {
-  @renaming < renamings.size
-    and phrases.parse(renamings[@renaming].from.form(@number)) == some(@from)
-    and phrases.parse(renamings[@renaming].to.form(@number)) == some(@to)
+  @renaming < renamings.size and @is_of(renamings[@renaming])
+}
+
+spec fn Rule.is_of(self, renaming: Renaming) -> Bool {
+  phrases.parse(renaming.from.form(@number)) == some(@from)
+    and phrases.parse(renaming.to.form(@number)) == some(@to)
+    and @serves(renaming, @number)
 }
 
 spec fn serve_all(rules: [Rule], renamings: [Renaming]) -> Bool {
@@ -268,19 +280,34 @@ spec fn serve_all(rules: [Rule], renamings: [Renaming]) -> Bool {
 }
 
 spec fn Rule.serves(self, renaming: Renaming, number: Number) -> Bool {
-  renaming.from.key(number) == some(@from.key()) and renaming.new_term(number) == some(@to)
+  not renaming.is_invalid(number)
+    and renaming.from.key(number) == some(@from.key())
+    and renaming.new_term(number) == some(@to)
 }
 
 // One of its terms is invalid, or a renaming gives its old term another new one.
 spec fn Renaming.has_problem(self, number: Number, renamings: [Renaming]) -> Bool {
-  phrases.parse(@from.form(number)) is none
-    or phrases.parse(@to.form(number)) is none
-    or any other in renamings {
-      any other_number: Number {
-        other.from.key(other_number) == @from.key(number)
-          and other.new_term(other_number) != @new_term(number)
-      }
+  @is_invalid(number) or any other in renamings {
+    any other_number: Number {
+      other.from.key(other_number) == @from.key(number)
+        and other.new_term(other_number) != @new_term(number)
     }
+  }
+}
+
+spec fn Renaming.is_invalid(self, number: Number) -> Bool {
+  phrases.parse(@from.form(number)) is none or phrases.parse(@to.form(number)) is none
+}
+
+proof fn served_renamings_agree(rules: [Rule], renamings: [Renaming]) {
+  require serve_all(rules, renamings)
+  require every a in rules {
+    every b in rules { a.from.key() != b.from.key() or a.to == b.to }
+  }
+
+  claim every renaming in renamings {
+    every number: Number { not renaming.has_problem(number, renamings) }
+  }
 }
 
 // What's written for the old term in this number. If its two forms are the same, it's singular.
