@@ -1,7 +1,13 @@
 # Notes
 
 ## Open questions
-- Is an old term with a hump, such as "GitHub", a lone word under the prose convention? It's taken not to be, since it can't be told from "LineItem". So "GitHub" becomes "MySql" and not "MySQL", and that isn't marked as a guess.
+- Is an old term with a hump, such as "GitHub", a lone word under the prose convention? It's taken not to be, since it can't be told from "LineItem". So "GitHub" becomes "MySql" and not "MySQL", and that isn't marked as a guess. Likewise "the iPhone" becomes "the mobilePhone".
+- With `:snake_case` or `:camel_case`, is a hyphen beside one word a minus? It's taken to join a name, so `count-1` becomes `item-total-1`, which breaks code and isn't marked as a guess. The other reading would break CSS classes and flags. A flag is only known after a space or at the text's start, so `"--cat"` becomes `"--guinea pig"`.
+- With those conventions, should a term be found across a line break outside a comment? It is, so a new term of one word can join two statements. Otherwise a term that's wrapped in a docstring would be left behind.
+- With `:prose`, should a new term such as "MySQL" or "e-mail" be written as given in place of several words? It takes their spaces, and gives "My SQL" or "e mail".
+- Should a new term that's given as "New York" keep its capitals in prose? They're taken for a style, as those of "Cart Row" are, so "Paris is big" becomes "New york is big".
+- Should an acronym that ends a title get the title's case? It doesn't, since "Change Your URL" can't be told from "Copy the Google URL".
+- Should a hump part a term's words beside a space or a dot? It doesn't, for the sake of "GitHub account", so "cart.lineItem" doesn't find "cart_line_item".
 
 ## Rules that must always hold
 1. Nothing in my text changes except what the preview shows, and all that it shows is done.
@@ -16,7 +22,7 @@
 ## Other rules
 Finding
 - A word ends at a character that's no letter or digit, at a hump, between a letter and a digit, and between scripts with and without case. Chinese or Thai isn't split further.
-- "can't" and "o'clock" are one word each. "cat's" holds the word "cat", but not the word "s".
+- "can't" and "o'clock" are one word each. "cat's" holds the word "cat", but not the word "s". Any other apostrophe parts words, even that of "ma'am".
 - The letter of an escape is part of the next word.
 - "lineitem", "line.item" and "line/item" are spellings of "line item".
 - Case and the encoding of accents are ignored, but accents aren't. Invisible characters are ignored, and those inside an occurrence go with it.

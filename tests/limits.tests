@@ -1,6 +1,42 @@
 // The limits that README.md gives.
 
-import ./helpers { renamed }
+import rename { Convention }
+
+import ./helpers { renamed, renaming }
+
+test "a hyphen is never taken for a minus" {
+  result = rename.all("count-1, --count", [renaming("count", "item total")], each(Convention.all))
+  expect result.text == "item-total-1, --item-total"
+}
+
+test "a term is found across a line break, even in code" {
+  result = rename.all("import line\nitem = 3", [renaming("line item", "row")], :snake_case)
+  expect result.text == "import row = 3"
+}
+
+test "a new term takes the spaces of an old one" {
+  expect rename.all("on SQL Server", [renaming("SQL Server", "MySQL")], :prose).text == "on My SQL"
+}
+
+test "a capital that begins a new word is taken for a style" {
+  expect renamed("Paris is big", [("Paris", "New York")]) == "New york is big"
+}
+
+test "beside a space, a term's hump doesn't part two words" {
+  expect renamed("line_item_list", [("LineItem list", "cart")]) == "line_item_list"
+}
+
+test "a term isn't found if its line is wrapped at its own punctuation" {
+  expect renamed("St.\nLouis", [("St. Louis", "Chicago")]) == "St.\nLouis"
+}
+
+test "a new term's signs are written even in a name" {
+  expect renamed("lab_id", [("lab", "R&D team")]) == "r&d_team_id"
+}
+
+test "a one-word term is found across a hump" {
+  expect renamed("isLand", [("island", "isle")]) == "isle"
+}
 
 test "only the term is rewritten, and not an article or an apostrophe beside it" {
   expect renamed("a line item", [("line item", "order entry")]) == "a order entry"
