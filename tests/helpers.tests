@@ -1,6 +1,6 @@
 import random
 
-import rename { Renaming, Term }
+import rename { Convention, Renaming, Term }
 
 // A term is "singular|plural", or just a singular whose plural adds an s.
 pub fn term(forms: Str) -> Term {
@@ -10,8 +10,14 @@ pub fn term(forms: Str) -> Term {
 
 pub fn renaming(from: Str, to: Str) -> Renaming { Renaming { from: term(from), to: term(to) } }
 
-pub fn renamed(text: Str, pairs: [(Str, Str)]) -> Text {
-  rename.all(text, pairs.map(((from, to)) => renaming(from, to))).text
+pub fn renamed(text: Str, pairs: [(Str, Str)], convention: Convention = :inferred) -> Text {
+  rename.all(text, pairs.map(((from, to)) => renaming(from, to)), convention).text
+}
+
+// Returns whether each change is a guess.
+pub fn guesses(text: Str, pairs: [(Str, Str)], convention: Convention = :inferred) -> List<Bool> {
+  changes = rename.all(text, pairs.map(((from, to)) => renaming(from, to)), convention).changes
+  changes.map(change => change.is_guess)
 }
 
 const surroundings: List<Text> = [
