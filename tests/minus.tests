@@ -1,6 +1,10 @@
 // A hyphen beside an occurrence in source code, which may be a minus or may join a name.
 
-import ./helpers { guesses, renamed }
+import random
+
+import rename { Convention }
+
+import ./helpers { draw_surroundings, guesses, renamed, renaming }
 
 const count = ("count", "item total")
 
@@ -18,4 +22,61 @@ test "in code, any other hyphen joins the new words, as a guess" {
   expect guesses(text, [count], :snake_case) == [true, true]
   expect renamed(text, [("count", "total")], :snake_case) == "end-total; run --total"
   expect guesses(text, [("count", "total")], :snake_case) == [false, false]
+}
+
+const new_terms: List<Text> = ["total", "item total", "itemTotal", "item-total", "API key"]
+
+// Returns what's written for each occurrence, and whether it's a guess.
+fn written(text: Str, to: Str, convention: Convention) -> List<(Text, Bool)> {
+  renamings = ["count", "URL", "e-mail", "line item"].map(from => renaming(from, to))
+  rename.all(text, renamings, convention).changes.map(change => (change.after, change.is_guess))
+}
+
+test "in code, subtracting a number from a word is renamed just as adding one is" (seed: u64) {
+  var rng = random.new(seed)
+  for word in ["count", "Counts", "COUNT", "URLs", "email"] {
+    (before, after) = (draw_surroundings(edit rng), draw_surroundings(edit rng))
+    for number in ["1", "0x1f", "٣"] {
+      for convention in [Convention.snake_case, :camel_case] {
+        to = new_terms[rng.below(new_terms.size)]
+        text = "{before}{word}-{number}{after}"
+        expect (text, written(text, to, convention))
+          == (text, written("{before}{word}+{number}{after}", to, convention))
+      }
+    }
+  }
+}
+
+test "in code, hyphens that an occurrence didn't have are never written without a guess" (
+  seed: u64,
+) {
+  var rng = random.new(seed)
+  for word in ["count", "Counts", "URL", "email", "lineItem", "line_item"] {
+    for (left, right) in [("", ""), ("-", ""), ("--", ""), ("", "-"), ("-", "-")] {
+      text = "{draw_surroundings(edit rng)}{left}{word}{right}{draw_surroundings(edit rng)}"
+      for convention in [Convention.snake_case, :camel_case] {
+        for (after, is_guess) in written(text, new_terms[rng.below(new_terms.size)], convention) {
+          expect (text, after.has('-') and not is_guess) == (text, false)
+        }
+      }
+    }
+  }
+}
+
+test "in code, a hyphen that's no minus is read as by default, and is a guess if it's all there is" {
+  (text, after, is_guess) = each(
+    ("count-x", "item-total-x", true),
+    ("end-count-1", "end-item-total-1", true),
+    ("1-count", "1-item-total", true),
+    ("--count-1", "--item-total-1", true),
+    ("e-mail-1", "item-total-1", true),
+    ("line-item-1", "item-total-1", false),
+    ("end-count_id", "end-item_total_id", false),
+    ("end-countId", "end-itemTotalId", false),
+  )
+
+  pairs = [count, ("e-mail", "item total"), ("line item", "item total")]
+  convention = each(Convention.all)
+  expect renamed(text, pairs, convention) == after
+  expect guesses(text, pairs, convention) == [is_guess and convention is :snake_case | :camel_case]
 }
