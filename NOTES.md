@@ -2,7 +2,6 @@
 
 ## Open questions
 - Is an old term with a hump, such as "GitHub", a lone word under the prose convention? It's taken not to be, since it can't be told from "LineItem". So "GitHub" becomes "MySql" and not "MySQL", and that isn't marked as a guess. Likewise "the iPhone" becomes "the mobilePhone".
-- With `:snake_case` or `:camel_case`, is a hyphen beside one word a minus? It's taken to join a name, so `count-1` becomes `item-total-1`, which breaks code and isn't marked as a guess. The other reading would break CSS classes and flags. A flag is only known after a space or at the text's start, so `"--cat"` becomes `"--guinea pig"`.
 - With those conventions, should a term be found across a line break outside a comment? It is, so a new term of one word can join two statements. Otherwise a term that's wrapped in a docstring would be left behind.
 - With `:prose`, should a new term such as "MySQL" or "e-mail" be written as given in place of several words? It takes their spaces, and gives "My SQL" or "e mail".
 - Should a new term that's given as "New York" keep its capitals in prose? They're taken for a style, as those of "Cart Row" are, so "Paris is big" becomes "New york is big".
@@ -42,6 +41,7 @@ Writing
 - A replacement that equals what was there isn't listed as a change.
 - Where an occurrence joins its words in several ways, its first separator joins all the new ones, so "lineItem_price" becomes "cart_row_cost". But one that's joined just as its term was given gets a new term with separators as that was given.
 - A lone word in code follows the convention that more of the text's names use. In a tie it's snake case, unless the new term was given with humps.
+- A flag is only known after a space or at the text's start, so `"--cat"` holds a lone word.
 - An occurrence that touches a letter is part of a name under any convention. A new term is parted from a word that a digit followed, so "show404Page" becomes "showErrorScreen" and "HTTP404" becomes "HTTP_MISS", unless the old words were run together. Nothing is put after it, so "sha256sum" becomes "blakesum".
 - A lone word in prose is joined as the new term was given. README.md has the rule for a new term with humps, such as "MySQL". There an old acronym, as in "the URL", begins with a capital, but its style isn't all capitals unless the words around it are. One or two words in capitals beside it are taken for acronyms if an ordinary word comes next, as in "the REST API URL".
 - A new word's own capitals, as in "API" or "GitHub issue", are kept in prose, and in an identifier only if the old term had an acronym there. A capital at the start of a word isn't its own, so "Python script" may become "python script".

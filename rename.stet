@@ -37,7 +37,7 @@ pub data Change {
   trailing: Text,
   renaming: Size,  // Its position in the list of renamings.
   number: Number,
-  is_guess: Bool,  // The text didn't show the number, or how to join the new words.
+  is_guess: Bool,  // The text didn't settle the number, or how to join the new words.
 }
 
 // The changes are in the order of the text.

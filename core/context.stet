@@ -3,6 +3,7 @@
 import unicode
 
 import ./casing { Case }
+import ./conventions { Convention }
 import ./phrases
 import ./search { Occurrence }
 import ./style { Join }
@@ -35,18 +36,22 @@ pub type Context {
   next: Neighbor,
   has_hump_before: Bool,
   has_hump_after: Bool,
+  has_minus_after: Bool,  // As "count-1" has in code.
   is_known_prose: Bool,
 }
 
-pub fn Context.new(text: Str, found: Occurrence, is_known_prose: Bool) -> Context {
+pub fn Context.new(text: Str, found: Occurrence, convention: Convention) -> Context {
   proved require found.is_in(text)
 
+  next = neighbor_after(text[found.end..])
+  is_word_in_code = convention.is_code() and found.gaps.is_empty()
   Context {
     previous: neighbor_before(text[..found.start]),
-    next: neighbor_after(text[found.end..]),
+    next,
     has_hump_before: phrases.is_hump(text, found.start),
     has_hump_after: phrases.is_hump(text, found.end),
-    is_known_prose,
+    has_minus_after: is_word_in_code and next.gap == "-" and words.first_kind(next.word) is :digit,
+    is_known_prose: convention is :prose,
   }
 }
 
@@ -54,7 +59,8 @@ pub fn Context.new(text: Str, found: Occurrence, is_known_prose: Bool) -> Contex
 pub fn Context.join(self) -> Join? {
   if @has_hump_before or @has_hump_after { return :humps }
   for separator in ["_", "-"] {
-    if @previous.is_joined_by(separator) or @next.is_joined_by(separator) {
+    if @previous.is_joined_by(separator)
+        or (@next.is_joined_by(separator) and not @has_minus_after) {
       return :separator(separator)
     }
   }

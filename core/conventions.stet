@@ -10,6 +10,8 @@ import ./words
 // With `inferred`, a word is code if the signs around it say so, and is otherwise prose.
 pub type Convention = inferred | prose | snake_case | camel_case
 
+pub fn Convention.is_code(self) -> Bool { self is :snake_case | :camel_case }
+
 // How many names in a text are in each convention.
 pub type Usage { snake_names: Int, camel_names: Int }
 

@@ -35,23 +35,26 @@ pub fn Document.new(text: Str, convention: Convention) -> Document {
   Document { text, convention, usage: Usage.of(text) }
 }
 
-// `is_guess` says that nothing showed how to join the new words.
+// `is_guess` says that the text didn't settle how to join the new words.
 pub data Inferred { style: Style, is_guess: Bool }
 
 pub fn infer(document: Document, found: Occurrence, from: Phrase, to: Phrase) -> Inferred {
   proved require found.is_in(document.text), found.word_count == from.words.size
 
   sample = Sample.new(document.text, found)
-  context = Context.new(document.text, found, is_known_prose: document.convention is :prose)
+  context = Context.new(document.text, found, document.convention)
   capitals = Capitals.read(sample.parts, sample.gaps, from)
-  shown = sample.join(document.text[found.start..found.end], from, to) else context.join()
+  inside = sample.join(document.text[found.start..found.end], from, to)
+  shown = inside else context.join()
   join = shown else document.lone_join(sample.parts[0], context, capitals, to)
   var style = capitals.style(join, context, to)
   if context.runs_on() and words.first_kind(to.words[0]) is :lower | :upper {
     style.set_off(follows_capital: context.runs_on_from_capital())
   }
 
-  Inferred { style, is_guess: shown is none and to.words.size > 1 }
+  // In code, the hyphen of "end-count" may be a minus too.
+  may_be_minus = document.convention.is_code() and inside is none and join.is_hyphen()
+  Inferred { style, is_guess: (shown is none or may_be_minus) and to.words.size > 1 }
 }
 
 fn Document.lone_join(self, word: Str, context: Context, capitals: Capitals, to: Phrase) -> Join {

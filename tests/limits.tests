@@ -2,11 +2,22 @@
 
 import rename { Convention }
 
-import ./helpers { renamed, renaming }
+import ./helpers { guesses, renamed, renaming }
 
-test "a hyphen is never taken for a minus" {
-  result = rename.all("count-1, --count", [renaming("count", "item total")], each(Convention.all))
-  expect result.text == "item-total-1, --item-total"
+test "a hyphen is only taken for a minus before a digit, and with a convention for code" {
+  pairs = [("count", "item total")]
+  expect renamed("count-1", pairs, each(Convention.inferred, :prose)) == "item-total-1"
+  expect renamed("end-count, --count", pairs, each(Convention.all))
+    == "end-item-total, --item-total"
+}
+
+test "in code, a hyphen before a digit is a minus even in a style sheet's name" {
+  expect renamed(".col-2", [("col", "grid cell")], :snake_case) == ".grid_cell-2"
+}
+
+test "in code, a hyphen between a term's own words is never a minus" {
+  expect renamed("x = line-item", [("line item", "row")], :snake_case) == "x = row"
+  expect guesses("x = line-item", [("line item", "row")], :snake_case) == [false]
 }
 
 test "a term is found across a line break, even in code" {

@@ -111,6 +111,13 @@ fn Passage.is_lone(self, job: Job) -> Bool {
   @old_words(job).size == 1 and (@style.is_prose() or @stands_alone())
 }
 
+// In code, a hyphen beside one word may be a minus.
+fn Passage.is_guess(self, job: Job) -> Bool {
+  is_code = job.convention is :snake_case | :camel_case
+  may_be_minus = is_code and @old_words(job).size == 1 and @style.gap == "-"
+  (@is_lone(job) or may_be_minus) and job.to.spaced.has(' ')
+}
+
 fn Passage.new_term(self, job: Job, is_camel_text: Bool) -> Text {
   old_words = @old_words(job)
   words = words_of(job.to.spaced, @is_plural)
@@ -185,7 +192,7 @@ fn expect_agreement(passages: [Passage], job: Job) {
   expect result.text
     == passages.map(each => each.around(each.new_term(job, is_camel_text))).join(". ")
   expect result.changes.map(change => (change.number is :plural, change.is_guess))
-    == passages.map(each => (each.is_plural, each.is_lone(job) and job.to.spaced.has(' ')))
+    == passages.map(each => (each.is_plural, each.is_guess(job)))
 }
 
 fn all_passages(is_plural: Bool) -> List<Passage> {
