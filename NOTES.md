@@ -2,7 +2,6 @@
 
 ## Open questions
 - Is an old term with a hump, such as "GitHub", a lone word under the prose convention? It's taken not to be, since it can't be told from "LineItem". So "GitHub" becomes "MySql" and not "MySQL", and that isn't marked as a guess. Likewise "the iPhone" becomes "the mobilePhone".
-- With those conventions, should a term be found across a line break outside a comment? It is, so a new term of one word can join two statements. Otherwise a term that's wrapped in a docstring would be left behind.
 - With `:prose`, should a new term such as "MySQL" or "e-mail" be written as given in place of several words? It takes their spaces, and gives "My SQL" or "e mail".
 - Should a new term that's given as "New York" keep its capitals in prose? They're taken for a style, as those of "Cart Row" are, so "Paris is big" becomes "New york is big".
 - Should an acronym that ends a title get the title's case? It doesn't, since "Change Your URL" can't be told from "Copy the Google URL".
@@ -17,6 +16,7 @@
 6. The new term has the capitals, separators and number of the occurrence that it replaces.
 7. A term that I gave with a small one-letter first word keeps the capital that the text gives it, as any other term does.
 8. With the prose convention, a new term that I gave with humps and no separator never loses a capital or gains a separator where it replaces a lone word.
+9. With a code convention, a change that joins two lines outside a comment is always marked as a guess.
 
 ## Other rules
 Finding
@@ -27,7 +27,7 @@ Finding
 - Case and the encoding of accents are ignored, but accents aren't. Invisible characters are ignored, and those inside an occurrence go with it.
 - A term's humps part its words if it has no separator but underscores, as in "m_lineItem". In "GitHub account" or "cart.lineItem" they're only spelling.
 - A one-word term is found across a hump, so "username" finds "userName", but never across a separator.
-- A term's words may be joined by spaces, underscores, one hyphen, dot or slash, or one line break, which may be inside a comment that's marked by `//`, `#`, `--`, `>` or an indented `*`. The comment has to begin its line, and `/*` may open one with stars.
+- A term's words may be joined by spaces, underscores, one hyphen, dot or slash, or one line break, which may be inside a comment that's marked by `//`, `#`, `--`, `>` or an indented `*`. The comment has to begin its line, and `/*` may open one with stars. A line that has `*/`, or begins with a star that isn't indented, is no such comment, though a term is found from it to a line with a star.
 - A term isn't found across a space, dot or slash that parts two longer names, as in "first_line item" or "line.itemCount".
 - A term of several words is also found without its apostrophes, and identifiers are written without them.
 - In an overlap with equal words, the first occurrence wins, and then the longer. One that has lost blocks no other.

@@ -37,7 +37,9 @@ pub data Change {
   trailing: Text,
   renaming: Size,  // Its position in the list of renamings.
   number: Number,
-  is_guess: Bool,  // The text didn't settle the number, or how to join the new words.
+  // The text didn't settle the number or how to join the new words, or the change may span two
+  // statements of code.
+  is_guess: Bool,
 }
 
 // The changes are in the order of the text.

@@ -35,7 +35,8 @@ pub fn Document.new(text: Str, convention: Convention) -> Document {
   Document { text, convention, usage: Usage.of(text) }
 }
 
-// `is_guess` says that the text didn't settle how to join the new words.
+// `is_guess` says that the text didn't settle how to join the new words, or that the old ones
+// belong together.
 pub data Inferred { style: Style, is_guess: Bool }
 
 pub fn infer(document: Document, found: Occurrence, from: Phrase, to: Phrase) -> Inferred {
@@ -52,9 +53,11 @@ pub fn infer(document: Document, found: Occurrence, from: Phrase, to: Phrase) ->
     style.set_off(follows_capital: context.runs_on_from_capital())
   }
 
-  // In code, the hyphen of "end-count" may be a minus too.
-  may_be_minus = document.convention.is_code() and inside is none and join.is_hyphen()
-  Inferred { style, is_guess: (shown is none or may_be_minus) and to.words.size > 1 }
+  // In code, the hyphen of "end-count" may be a minus too, and a line break may end a statement.
+  is_code = document.convention.is_code()
+  is_join_guessed = shown is none or (is_code and inside is none and join.is_hyphen())
+  may_span_statements = is_code and found.wraps_outside_comment(document.text)
+  Inferred { style, is_guess: (is_join_guessed and to.words.size > 1) or may_span_statements }
 }
 
 fn Document.lone_join(self, word: Str, context: Context, capitals: Capitals, to: Phrase) -> Join {

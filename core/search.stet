@@ -291,9 +291,29 @@ fn wraps_comment(before: Str, gap: Str) -> Bool {
   sign = margin.trim()
   is_sign = sign is "//" | "///" | "#" | "--" | ">" or (sign == "*" and not margin.starts_with("*"))
   if not is_sign or not line_end.is_blank() or margin.has('\n') { return false }
-  line = words.visible(before.cut_last('\n').1 else before)
+  line = last_line(before)
   opens_block = sign == "*" and line.trim_start().starts_with("/*") and not line.contains("*/")
   opens_block or line.trim_start().starts_with(sign)
+}
+
+fn last_line(text: Str) -> Text { words.visible(text.cut_last('\n').1 else text) }
+
+pub fn Occurrence.wraps_outside_comment(self, text: Str) -> Bool {
+  proved require @is_in(text)
+
+  @gaps.any(span => {
+    gap = words.visible(text[span.start..span.end])
+    gap.chars.any(is_line_break) and not is_in_comment(text[..span.start], gap)
+  })
+}
+
+// A term is also found from a line such as "*total = line" or " */ line" to one with a star, but
+// that star multiplies.
+fn is_in_comment(before: Str, gap: Str) -> Bool {
+  if not wraps_comment(before, gap) { return false }
+  line = last_line(before)
+  multiplies = gap.has('*') and (line.starts_with("*") or line.contains("*/"))
+  not multiplies
 }
 
 // "first_line item_count" and "line.itemCount" are each two names, and neither holds a line item.

@@ -32,3 +32,9 @@ test "a long run of places where a term might begin, whatever is between them" {
   text = "{start}{each(" ", "_", "\n")}".repeat(50_000)
   expect renamed(text, [("{start} b", "c")]) == text
 }
+
+test "many wrapped occurrences in code, whatever ends their lines" {
+  line_break = each("\r", "\n# ")
+  text = "# line{line_break}item ".repeat(20_000)
+  expect renamed(text, [("line item", "row")], :snake_case) == "# row ".repeat(20_000)
+}

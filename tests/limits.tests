@@ -23,6 +23,13 @@ test "in code, a hyphen between a term's own words is never a minus" {
 test "a term is found across a line break, even in code" {
   result = rename.all("import line\nitem = 3", [renaming("line item", "row")], :snake_case)
   expect result.text == "import row = 3"
+  expect guesses("import line\nitem = 3", [("line item", "row")]) == [false]
+}
+
+test "a comment is only known by the signs that begin its lines" {
+  pairs = [("line item", "row")]
+  expect guesses("\"\"\"One line\nitem.\"\"\"", pairs, :snake_case) == [true]
+  expect guesses("x = tax\n  * line\n  * item", pairs, :snake_case) == [false]
 }
 
 test "a new term takes the spaces of an old one" {
