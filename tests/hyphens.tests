@@ -1,9 +1,47 @@
 // New terms with hyphens, such as "e-mail", in place of an occurrence with spaces.
 
-import ./helpers { renamed }
+import random
+
+import rename { Convention }
+
+import ./helpers { draw_surroundings, guesses, renamed, renaming }
 
 test "a new term keeps its hyphen where the occurrence has spaces" {
   expect renamed("Electronic mail is slow. Use electronic\nmail, or electronic_mail_id.", [
     ("electronic mail", "e-mail"),
   ]) == "E-mail is slow. Use e-mail, or e_mail_id."
+}
+
+table Gap     | text: Str {
+  hyphen      | "-"
+  hard_hyphen | "\u{2011}"
+  two_hyphens | "--"
+  space       | " "
+}
+
+test "any new term of hyphens and spaces is spelled as given, whatever its case and surroundings" (
+  gaps: List<Gap>,
+  seed: u64,
+  convention: Convention,
+) {
+  to = "up" + gaps.map(gap => "{gap.text}to").join("")
+  var rng = random.new(seed)
+  for occurrence in ["line item", "Line item", "Line Item", "LINE ITEM", "line\nitem"] {
+    text = "{draw_surroundings(edit rng)} {occurrence} {draw_surroundings(edit rng)}"
+    [change] = rename.all(text, [renaming("line item", to)], convention).changes
+      else panic("the occurrence is changed")
+    expect change.after.lower_ascii().replace("\n", " ") == to
+  }
+}
+
+test "a line break goes with the occurrence if the new term is written with no space" {
+  (to, after) = each(("e-mail", "# e-mail"), ("e-mail_id", "# e-mail\n# id"))
+  convention = each(Convention.all)
+  expect renamed("# line\n# item", [("line item", to)], convention) == after
+  expect guesses("# line\n# item", [("line item", to)], convention) == [false]
+}
+
+test "if both terms were given as names, the new one's hyphens are only a style" {
+  from = each("line-item", "line_item", "lineItem")
+  expect renamed("a line item", [(from, "cart-row")], each(Convention.all)) == "a cart row"
 }

@@ -40,6 +40,7 @@ table New       | spaced: Str    | gap: Str {
   acronym_first | "SSH token"    | " "
   acronym_last  | "account PIN"  | " "
   snake         | "guinea pig"   | "_"
+  hyphenated    | "guinea pig"   | "-"
   camel         | "guinea Pig"   | ""
   pascal        | "Guinea Pig"   | ""
   brand         | "My SQL"       | ""
@@ -123,7 +124,8 @@ fn Passage.new_term(self, job: Job, is_camel_text: Bool) -> Text {
   words = words_of(job.to.spaced, @is_plural)
   if not @is_lone(job) {
     keeps_acronyms = @style.is_prose() or (@style.keeps_acronyms and old_words.any(is_acronym))
-    return @style.cased(words, @begins(), keeps_acronyms).join(@style.gap)
+    gap = if @style.is_prose() and job.to.gap == "-" { "-" } else { @style.gap }
+    return @style.cased(words, @begins(), keeps_acronyms).join(gap)
   }
 
   word = old_words[0]
