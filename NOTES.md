@@ -2,7 +2,7 @@
 
 ## Open questions
 - Is an old term with a hump, such as "GitHub", a lone word under the prose convention? It's taken not to be, since it can't be told from "LineItem". So "GitHub" becomes "MySql" and not "MySQL", and that isn't marked as a guess. Likewise "the iPhone" becomes "the mobilePhone".
-- With `:prose`, should a new term such as "MySQL" or "e-mail" be written as given in place of several words? It takes their spaces, and gives "My SQL" or "e mail".
+- With `:prose`, should a new term such as "MySQL" be written as given in place of several words? It takes their spaces, and gives "My SQL".
 - Should a new term that's given as "New York" keep its capitals in prose? They're taken for a style, as those of "Cart Row" are, so "Paris is big" becomes "New york is big".
 - Should an acronym that ends a title get the title's case? It doesn't, since "Change Your URL" can't be told from "Copy the Google URL".
 - Should a hump part a term's words beside a space or a dot? It doesn't, for the sake of "GitHub account", so "cart.lineItem" doesn't find "cart_line_item".
@@ -48,4 +48,4 @@ Writing
 - A capital that was given as a one-letter first word gives no capital in code, or in a longer hyphenated name, even where a sentence could start: "T-shirt-size" becomes "top-size".
 - A term that's only one letter takes its case from the words around it when the text has a capital.
 - Small words such as "of" stay small inside a title.
-- A line break inside an occurrence is kept in place of a space of the new term, unless that's one word.
+- A line break inside an occurrence is kept in place of a space of the new term as it's written, and goes if there's none. So "cart_row" and "e-mail_id" keep it, and "row" and "e-mail" don't.

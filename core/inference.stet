@@ -49,6 +49,7 @@ pub fn infer(document: Document, found: Occurrence, from: Phrase, to: Phrase) ->
   shown = inside else context.join()
   join = shown else document.lone_join(sample.parts[0], context, capitals, to)
   var style = capitals.style(join, context, to)
+  style.keeps_hyphens = from.has_spaces()
   if context.runs_on() and words.first_kind(to.words[0]) is :lower | :upper {
     style.set_off(follows_capital: context.runs_on_from_capital())
   }

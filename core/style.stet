@@ -16,10 +16,11 @@ pub data Style {
   join: Join,
   first: Case,  // The case of the first word.
   rest: Case,
-  acronyms: List<Text>,      // A new word that's one of these is written just as it is here.
-  keeps_own_capitals: Bool,  // Whether a word such as "API" is written as it was given.
-  has_small_s: Bool,         // Whether a plural in capitals is written like "URLs".
-  lead: Text = "",           // What's written before the first word.
+  acronyms: List<Text>,         // A new word that's one of these is written just as it is here.
+  keeps_own_capitals: Bool,     // Whether a word such as "API" is written as it was given.
+  has_small_s: Bool,            // Whether a plural in capitals is written like "URLs".
+  keeps_hyphens: Bool = false,  // Whether the hyphen of "e-mail" is kept in place of a space.
+  lead: Text = "",              // What's written before the first word.
 }
 
 // These stay small in the middle of a title, as in "Bill of Lading".
@@ -97,19 +98,26 @@ fn Style.gap(self, phrase: Phrase, at: Size) -> Text {
   require at < phrase.gaps.size
 
   match @join {
-    :spaces(old_gaps) => space(old_gaps, at, phrase)
+    :spaces(old_gaps) => space(old_gaps, at, @spaced_gaps(phrase))
     :separator(separator) => separator
     :humps | :run_together => ""
     :as_given => phrase.gaps[at]
   }
 }
 
-// A line that was wrapped inside the old term is wrapped at the nearest space of the new one.
-fn space(old_gaps: [Text], at: Size, phrase: Phrase) -> Text {
-  require at < phrase.gaps.size
+// In a term that has spaces, the rest of a gap is spelling. In any other, each gap is a space,
+// apart from hyphens that are kept.
+fn Style.spaced_gaps(self, phrase: Phrase) -> List<Text> {
+  if phrase.has_spaces() { return phrase.gaps }
+  phrase.gaps.map(
+    gap => Text(if @keeps_hyphens and gap.chars.any(phrases.is_hyphen) { gap } else { " " })
+  )
+}
 
-  // In a term that has spaces, the rest of a gap is spelling. In any other, each gap is a space.
-  gaps = if phrase.has_spaces() { phrase.gaps } else { List.filled(phrase.gaps.size, Text(" ")) }
+// A line that was wrapped inside the old term is wrapped at the nearest space of the new one.
+fn space(old_gaps: [Text], at: Size, gaps: [Text]) -> Text {
+  require at < gaps.size
+
   (before, rest) = gaps[at].cut_last(' ')
   after = rest else return gaps[at]
 
