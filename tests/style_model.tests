@@ -122,6 +122,10 @@ fn Passage.is_guess(self, job: Job) -> Bool {
 fn Passage.new_term(self, job: Job, is_camel_text: Bool) -> Text {
   old_words = @old_words(job)
   words = words_of(job.to.spaced, @is_plural)
+  if job.convention is :prose and @style.is_prose() and job.to.gap == "" {
+    return if @style is :shouted { words.join("").upper_ascii() } else { words.join("") }
+  }
+
   if not @is_lone(job) {
     keeps_acronyms = @style.is_prose() or (@style.keeps_acronyms and old_words.any(is_acronym))
     gap = if @style.is_prose() and job.to.gap == "-" { "-" } else { @style.gap }
