@@ -84,6 +84,9 @@ pub fn Context.touches_letter(self) -> Bool {
   @previous.is_adjacent_letter() or @next.is_adjacent_letter()
 }
 
+// Even with the prose convention, an occurrence that touches a letter is part of a name.
+pub fn Context.is_in_prose(self) -> Bool { @is_known_prose and not @touches_letter() }
+
 fn Neighbor.is_adjacent_letter(self) -> Bool {
   @gap.is_empty() and words.first_kind(@word) is :lower | :upper
 }

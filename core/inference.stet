@@ -45,7 +45,7 @@ pub fn infer(document: Document, found: Occurrence, from: Phrase, to: Phrase) ->
   sample = Sample.new(document.text, found)
   context = Context.new(document.text, found, document.convention)
   capitals = Capitals.read(sample.parts, sample.gaps, from)
-  inside = sample.join(document.text[found.start..found.end], from, to)
+  inside = sample.join(document.text[found.start..found.end], from, to, context)
   shown = inside else context.join()
   join = shown else document.lone_join(sample.parts[0], context, capitals, to)
   var style = capitals.style(join, context, to)
@@ -89,10 +89,12 @@ fn begin_alike(a: Str, b: Str) -> Bool {
 }
 
 // Returns none if the occurrence doesn't show how words are joined, as a single word doesn't.
-fn Sample.join(self, whole: Str, from: Phrase, to: Phrase) -> Join? {
+fn Sample.join(self, whole: Str, from: Phrase, to: Phrase, context: Context) -> Join? {
   proved require @gaps.size <= from.gaps.size
 
   if @gaps.any(gap => gap.chars.any(c => c.is_space())) {
+    // The spaces of "SQL Server" are no reason to split "MySQL".
+    if context.is_in_prose() and from.has_spaces() and to.has_only_humps() { return :as_given }
     return :spaces(
       @gaps.map(gap => Text(if gap.has('\n') or unicode.trim(gap).is_empty() { gap } else { " " }))
     )

@@ -32,8 +32,12 @@ test "a comment is only known by the signs that begin its lines" {
   expect guesses("x = tax\n  * line\n  * item", pairs, :snake_case) == [false]
 }
 
-test "a new term takes the spaces of an old one" {
-  expect rename.all("on SQL Server", [renaming("SQL Server", "MySQL")], :prose).text == "on My SQL"
+test "by default, a new term with humps takes the spaces of an old one" {
+  expect renamed("on SQL Server", [("SQL Server", "MySQL")]) == "on My SQL"
+}
+
+test "a new term with no space loses its dots to the spaces of an old one" {
+  expect renamed("on Apache Tomcat", [("Apache Tomcat", "Node.js")], :prose) == "on Node Js"
 }
 
 test "a capital that begins a new word is taken for a style" {
