@@ -41,3 +41,11 @@ test "an occurrence with spaces is part of a name if it touches a letter, but no
   expect renamed("error404 page", [("404 page", "MySQL")], :prose) == "error my SQL"
   expect renamed("SQL Server-based", [("SQL Server", "MySQL")], :prose) == "MySQL-based"
 }
+
+test "an old term with no space is a lone word where it's spelled as it was given" {
+  text = "GitHub is on my iPhone, as GitHubClient."
+  pairs = [("GitHub", "MySQL"), ("iPhone", "mobile phone")]
+  expect renamed(text, pairs, :prose) == "MySQL is on my mobile phone, as MySqlClient."
+  expect guesses(text, pairs, :prose) == [true, true, false]
+  expect renamed("Use Node.js now.", [("Node.js", "GraalVM")], :prose) == "Use GraalVM now."
+}
