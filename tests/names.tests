@@ -1,8 +1,10 @@
 // Names such as "SQL Server", "GitHub" and "New York", under the prose convention.
 
+import random
+
 import rename { Convention }
 
-import ./helpers { guesses, renamed }
+import ./helpers { draw_surroundings, guesses, renamed }
 
 test "a new term with humps doesn't take the spaces of an old one" {
   text = "We use SQL Server, through SqlServerClient."
@@ -48,4 +50,50 @@ test "an old term with no space is a lone word where it's spelled as it was give
   expect renamed(text, pairs, :prose) == "MySQL is on my mobile phone, as MySqlClient."
   expect guesses(text, pairs, :prose) == [true, true, false]
   expect renamed("Use Node.js now.", [("Node.js", "GraalVM")], :prose) == "Use GraalVM now."
+}
+
+// Each is a name, and a single word whose capitals say as much.
+const names: List<(Text, Text)> = [
+  ("GitHub", "Paris"),
+  ("MySQL", "Paris"),
+  ("Node.js", "Paris"),
+  ("Wi-Fi", "Paris"),
+  ("McDonald's", "Paris"),
+  ("ÉcoleDirecte", "Paris"),
+  ("e-mail", "paris"),
+  ("read/write.lock", "paris"),
+  ("iPhone", "SSH"),
+  ("macOS", "SSH"),
+  ("OAuth", "SSH"),
+  ("TCP/IP", "SSH"),
+]
+
+test "in any surroundings, a name that stands alone is renamed just as a single word is" (
+  seed: u64,
+) {
+  var rng = random.new(seed)
+  for (name, word) in names {
+    before = "{draw_surroundings(edit rng)}{["", "a ", "A ", "("][rng.below(4)]} "
+    after = " {draw_surroundings(edit rng)}"
+    for to in ["forge", "code host", "New York", "GraalVM", "iPad", "e-book", "Vue.js"] {
+      expect renamed("{before}{name}{after}", [(name, to)], :prose)
+        == renamed("{before}{word}{after}", [(word, to)], :prose)
+      expect guesses("{before}{name}{after}", [(name, to)], :prose) == [to != "forge"]
+    }
+  }
+}
+
+test "a name's spelling has its capitals and separators, but not how it's encoded" {
+  expect renamed("Git\u{ad}Hub, GitHubs", [("GitHub", "MySQL")], :prose) == "MySQL, MySQLs"
+  expect renamed("E\u{301}coleJoe’s", [("ÉcoleJoe's", "MySQL")], :prose) == "MySQL"
+  expect renamed("gitHub, Github, Git-Hub", [("GitHub", "MySQL")], :prose) == "mySql, Mysql, My-Sql"
+}
+
+test "a name isn't a lone word in a longer name, with an underscore, or under another convention" {
+  pairs = [("GitHub", "MySQL"), ("3dPrint", "MySQL"), ("line_item", "cart row")]
+  text = "myGitHub, GitHub_id, GitHub-based, a3dPrint, line_item"
+  expect renamed(text, pairs, :prose) == "myMySql, MySql_id, MySql-based, aMySql, cart_row"
+  expect guesses(text, pairs, :prose) == [false, false, false, false, false]
+  expect renamed("on GitHub", pairs, each(Convention.inferred, :snake_case, :camel_case))
+    == "on MySql"
 }
