@@ -1,7 +1,6 @@
 # Notes
 
 ## Open questions
-- Is an old term with a hump, such as "GitHub", a lone word under the prose convention? It's taken not to be, since it can't be told from "LineItem". So "GitHub" becomes "MySql" and not "MySQL", and that isn't marked as a guess. Likewise "the iPhone" becomes "the mobilePhone".
 - Should a new term with no space keep its dots and slashes in place of an occurrence with spaces, as it does its hyphens? It doesn't, even with `:prose`, so "Apache Tomcat" becomes "Node Js" and not "Node.js".
 - Should a new term that's given as "New York" keep its capitals in prose? They're taken for a style, as those of "Cart Row" are, so "Paris is big" becomes "New york is big".
 - Should an acronym that ends a title get the title's case? It doesn't, since "Change Your URL" can't be told from "Copy the Google URL".
@@ -44,6 +43,7 @@ Writing
 - A flag is only known after a space or at the text's start, so `"--cat"` holds a lone word.
 - An occurrence that touches a letter is part of a name under any convention. A new term is parted from a word that a digit followed, so "show404Page" becomes "showErrorScreen" and "HTTP404" becomes "HTTP_MISS", unless the old words were run together. Nothing is put after it, so "sha256sum" becomes "blakesum".
 - A hyphen doesn't make an occurrence with spaces part of a name, so with `:prose` "SQL Server-based" becomes "MySQL-based".
+- A name such as "GitHub" that's a lone word gives its first capital to the new term, as "Paris" does. One that begins as "iPhone" or "OAuth" does takes its case from the words around it, as an acronym does. Invisible characters, the encoding of accents and the shape of apostrophes don't change a spelling.
 - A lone word in prose is joined as the new term was given. README.md has the rule for a new term with humps, such as "MySQL". There an old acronym, as in "the URL", begins with a capital, but its style isn't all capitals unless the words around it are. One or two words in capitals beside it are taken for acronyms if an ordinary word comes next, as in "the REST API URL".
 - A new word's own capitals, as in "API" or "GitHub issue", are kept in prose, and in an identifier only if the old term had an acronym there. A capital at the start of a word isn't its own, so "Python script" may become "python script".
 - A capital that was given as a one-letter first word gives no capital in code, or in a longer hyphenated name, even where a sentence could start: "T-shirt-size" becomes "top-size".

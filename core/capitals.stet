@@ -71,6 +71,15 @@ pub fn Capitals.read(parts: [Text], gaps: [Text], from: Phrase) -> Capitals {
   Capitals { first: cases[0], later, initial, literal, acronyms, has_small_s, is_respelled }
 }
 
+// In a name such as "GitHub" or "iPhone", later capitals are spelling, and so is a small letter
+// before them.
+pub fn Capitals.take_as_one_word(edit self, name: Str) {
+  if @first is some(:lower) and name != unicode.lower(name) { @first = none }
+
+  // The small word of "T-shirt" still shows that it isn't in a title.
+  if @initial is none or @later is not some(:lower) { @later = none }
+}
+
 pub fn Capitals.style(self, join: Join, context: Context, to: Phrase) -> Style {
   // "parseURL" may become "parseURI", but not "parseWEBAddress".
   is_acronym = @first is some(:upper) and to.words.size > 1 and (join is :humps or @has_small_s)

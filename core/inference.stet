@@ -44,8 +44,12 @@ pub fn infer(document: Document, found: Occurrence, from: Phrase, to: Phrase) ->
 
   sample = Sample.new(document.text, found)
   context = Context.new(document.text, found, document.convention)
-  capitals = Capitals.read(sample.parts, sample.gaps, from)
-  inside = sample.join(document.text[found.start..found.end], from, to, context)
+  whole = document.text[found.start..found.end]
+  is_name = sample.is_lone_name(from, context)
+  var capitals = Capitals.read(sample.parts, sample.gaps, from)
+  if is_name { capitals.take_as_one_word(whole) }
+
+  inside = if is_name { none } else { sample.join(whole, from, to, context) }
   shown = inside else context.join()
   join = shown else document.lone_join(sample.parts[0], context, capitals, to)
   var style = capitals.style(join, context, to)
@@ -86,6 +90,17 @@ fn Document.lone_join(self, word: Str, context: Context, capitals: Capitals, to:
 
 fn begin_alike(a: Str, b: Str) -> Bool {
   (words.first_kind(a), words.first_kind(b)) is (:upper, :upper) | (:lower, :lower)
+}
+
+// In prose, a name such as "GitHub" or "Node.js" is one word, if it's spelled as it was given.
+fn Sample.is_lone_name(self, from: Phrase, context: Context) -> Bool {
+  context.is_in_prose()
+    and context.join() is none
+    and not from.has_spaces()
+    and not from.has_underscores()
+    and @gaps == from.gaps
+    and @parts.map(part => words.spelling_of(part))
+      == from.words.map(word => words.spelling_of(word))
 }
 
 // Returns none if the occurrence doesn't show how words are joined, as a single word doesn't.

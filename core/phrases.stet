@@ -81,6 +81,8 @@ pub fn Phrase.key(self) -> List<Text> { @words.map(word => words.key_of(word)) }
 // A phrase with spaces is prose, so its hyphens and other punctuation belong to its spelling.
 pub fn Phrase.has_spaces(self) -> Bool { @gaps.any(gap => gap.has(' ')) }
 
+pub fn Phrase.has_underscores(self) -> Bool { @gaps.any(gap => gap.has('_')) }
+
 // Whether it has humps and no separator.
 pub fn Phrase.has_only_humps(self) -> Bool { @gaps.has("") and @gaps.all(gap => gap.is_empty()) }
 
@@ -88,5 +90,5 @@ pub fn Phrase.has_only_humps(self) -> Bool { @gaps.has("") and @gaps.all(gap => 
 pub fn Phrase.has_own_capitals(self, at: Size) -> Bool {
   require at < @words.size
 
-  casing.has_own_capitals(@words[at]) and not @gaps.any(gap => gap.has('_'))
+  casing.has_own_capitals(@words[at]) and not @has_underscores()
 }

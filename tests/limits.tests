@@ -40,6 +40,11 @@ test "a new term with no space loses its dots to the spaces of an old one" {
   expect renamed("on Apache Tomcat", [("Apache Tomcat", "Node.js")], :prose) == "on Node Js"
 }
 
+test "a name is only a lone word where it's spelled as it was given, and has no hyphen beside it" {
+  pairs = [("GitHub", "MySQL"), ("e-mail", "WhatsApp")]
+  expect renamed("E-mail is not GitHub-based", pairs, :prose) == "Whats-app is not MySql-based"
+}
+
 test "a capital that begins a new word is taken for a style" {
   expect renamed("Paris is big", [("Paris", "New York")]) == "New york is big"
 }

@@ -109,11 +109,10 @@ test "a capital first letter gives a capital only at the start of a sentence" {
 
   from = each("T-shirt", "T shirt", "TShirt")
   occurrence = "T{each(" ", "-", "\u{2011}")}shirt"
-  is_spelled_as_given = occurrence == from
   for convention in [Convention.inferred, :prose] {
     for to in new_terms {
       after = written(place, occurrence, from, to, convention)
-      if convention is :prose and to == "chatLine" and is_spelled_as_given and from.has(' ') {
+      if convention is :prose and to == "chatLine" and occurrence == from {
         expect after == to
       } else {
         expect begins_with_capital(after) == is_start
