@@ -97,3 +97,10 @@ test "a name isn't a lone word in a longer name, with an underscore, or under an
   expect renamed("on GitHub", pairs, each(Convention.inferred, :snake_case, :camel_case))
     == "on MySql"
 }
+
+test "a new term keeps its capitals where the occurrence has those of the old one" {
+  pairs = [("Paris|Paris", "New York|New York"), ("AWS|AWS", "Google Cloud|Google Cloud")]
+  expect renamed("Paris is on AWS now, as paris_office.", pairs, :prose)
+    == "New York is on Google Cloud now, as new_york_office."
+  expect renamed("Add the line item.", [("Line Item", "Cart Row")], :prose) == "Add the cart row."
+}
