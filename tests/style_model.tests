@@ -36,6 +36,7 @@ table New       | spaced: Str    | gap: Str {
   word          | "dog"          | " "
   words         | "guinea pig"   | " "
   small_word    | "unit of work" | " "
+  name          | "New York"     | " "
   acronym       | "URI"          | " "
   acronym_first | "SSH token"    | " "
   acronym_last  | "account PIN"  | " "
@@ -119,7 +120,27 @@ fn Passage.is_guess(self, job: Job) -> Bool {
   (@is_lone(job) or may_be_minus) and job.to.spaced.has(' ')
 }
 
+// Returns the text, with a capital wherever the other has one.
+fn with_capitals(text: Str, other: Str) -> Text {
+  List
+    .filled_by(text.size, at => {
+      letter = text[at..at + 1]
+      if other[at] is 'A'..='Z' { letter.upper_ascii() } else { Text(letter) }
+    })
+    .join("")
+}
+
 fn Passage.new_term(self, job: Job, is_camel_text: Bool) -> Text {
+  styled = @styled_term(job, is_camel_text)
+  if job.convention is not :prose or not (@is_lone(job) or @style.is_prose()) { return styled }
+
+  occurrence = @old_words(job).join(" ")
+  from = words_of(job.from.spaced, @is_plural).join(" ")
+  to = words_of(job.to.spaced, @is_plural).join(job.to.gap)
+  if with_capitals(occurrence, from) == occurrence { with_capitals(styled, to) } else { styled }
+}
+
+fn Passage.styled_term(self, job: Job, is_camel_text: Bool) -> Text {
   old_words = @old_words(job)
   words = words_of(job.to.spaced, @is_plural)
   if job.convention is :prose and @style.is_prose() and job.to.gap == "" {
