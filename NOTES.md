@@ -2,7 +2,6 @@
 
 ## Open questions
 - Should a new term with no space keep its dots and slashes in place of an occurrence with spaces, as it does its hyphens? It doesn't, even with `:prose`, so "Apache Tomcat" becomes "Node Js" and not "Node.js".
-- Should a new term that's given as "New York" keep its capitals in prose? They're taken for a style, as those of "Cart Row" are, so "Paris is big" becomes "New york is big".
 - Should an acronym that ends a title get the title's case? It doesn't, since "Change Your URL" can't be told from "Copy the Google URL".
 - Should a hump part a term's words beside a space or a dot? It doesn't, for the sake of "GitHub account", so "cart.lineItem" doesn't find "cart_line_item".
 
@@ -12,10 +11,11 @@
 3. All renamings happen at once: two terms can be swapped, and a replacement is never replaced again.
 4. Where terms overlap, the one with more words wins.
 5. No occurrence is left behind, unless it lost to one that overlaps it.
-6. The new term has the capitals, separators and number of the occurrence that it replaces.
+6. The new term has the capitals, separators and number of the occurrence that it replaces, apart from the capitals, humps and hyphens that it keeps as I gave them.
 7. A term that I gave with a small one-letter first word keeps the capital that the text gives it, as any other term does.
 8. With the prose convention, a new term that I gave with humps and no separator never loses a capital or gains a separator where it replaces a lone word.
 9. With a code convention, a change that joins two lines outside a comment is always marked as a guess.
+10. With the prose convention, where an old term with no underscore stands in a sentence exactly as I gave it, the new term loses no capital and no hyphen that I gave it.
 
 ## Other rules
 Finding
@@ -45,8 +45,8 @@ Writing
 - A hyphen doesn't make an occurrence with spaces part of a name, so with `:prose` "SQL Server-based" becomes "MySQL-based".
 - A name such as "GitHub" that's a lone word gives its first capital to the new term, as "Paris" does. One that begins as "iPhone" or "OAuth" does takes its case from the words around it, as an acronym does. Invisible characters, the encoding of accents and the shape of apostrophes don't change a spelling.
 - A lone word in prose is joined as the new term was given. README.md has the rule for a new term with humps, such as "MySQL". There an old acronym, as in "the URL", begins with a capital, but its style isn't all capitals unless the words around it are. One or two words in capitals beside it are taken for acronyms if an ordinary word comes next, as in "the REST API URL".
-- A new word's own capitals, as in "API" or "GitHub issue", are kept in prose, and in an identifier only if the old term had an acronym there. A capital at the start of a word isn't its own, so "Python script" may become "python script".
+- A new word's own capitals, as in "API" or "GitHub issue", are kept in prose, and in an identifier only if the old term had an acronym there. A capital at the start of a word isn't its own, so "Python script" may become "python script", except where README.md says that every capital is kept.
 - A capital that was given as a one-letter first word gives no capital in code, or in a longer hyphenated name, even where a sentence could start: "T-shirt-size" becomes "top-size".
 - A term that's only one letter takes its case from the words around it when the text has a capital.
-- Small words such as "of" stay small inside a title.
+- Small words such as "of" stay small inside a title, unless they were given with a capital that's kept.
 - A line break inside an occurrence is kept in place of a space of the new term as it's written, and goes if there's none. So "cart_row" and "e-mail_id" keep it, and "row" and "e-mail" don't.

@@ -27,6 +27,22 @@ pub fn has_own_capitals(word: Str) -> Bool {
   letters.has(:upper) and (letters.size == 1 or letters[1..].has(:upper))
 }
 
+// Whether a text has every capital of another spelling of its letters.
+pub fn has_capitals_of(text: Str, other: Str) -> Bool {
+  capital_positions(text).has_all(capital_positions(other))
+}
+
+// Only letters are counted, and "ß" counts as the "ss" that may stand for it.
+fn capital_positions(text: Str) -> Set<Int> {
+  var positions = Set<Int>(), letters = List<words.Kind>()
+  for c in text.chars {
+    if words.kind_of(c) is :upper { positions.add(letters.size) }
+    letters.append(cased_letters(words.key_of("{c}")))
+  }
+
+  positions
+}
+
 // Returns the kind of a word's only character, not counting marks and invisible characters.
 pub fn only_kind(word: Str) -> words.Kind? {
   [kind] = word.char_list().map(words.kind_of).filter(each => each is not :mark | :invisible)

@@ -3,6 +3,7 @@
 import unicode
 
 import ./capitals { Capitals }
+import ./casing
 import ./context { Context }
 import ./conventions { Convention, Usage, identifier_join }
 import ./phrases { Phrase }
@@ -27,6 +28,8 @@ fn Sample.new(text: Str, found: Occurrence) -> Sample {
   parts.push(words.visible(text[start..found.end]))
   Sample { parts, gaps }
 }
+
+fn Sample.has_spaces(self) -> Bool { @gaps.any(gap => gap.chars.any(c => c.is_space())) }
 
 // What's known of a text as a whole.
 pub data Document { text: Str, convention: Convention, usage: Usage }
@@ -54,6 +57,9 @@ pub fn infer(document: Document, found: Occurrence, from: Phrase, to: Phrase) ->
   join = shown else document.lone_join(sample.parts[0], context, capitals, to)
   var style = capitals.style(join, context, to)
   style.keeps_hyphens = from.has_spaces()
+  style.keeps_every_capital = context.is_in_prose()
+    and (shown is none or sample.has_spaces())
+    and casing.has_capitals_of(whole, from.words.join(" "))
   if context.runs_on() and words.first_kind(to.words[0]) is :lower | :upper {
     style.set_off(follows_capital: context.runs_on_from_capital())
   }
@@ -107,7 +113,7 @@ fn Sample.is_lone_name(self, from: Phrase, context: Context) -> Bool {
 fn Sample.join(self, whole: Str, from: Phrase, to: Phrase, context: Context) -> Join? {
   proved require @gaps.size <= from.gaps.size
 
-  if @gaps.any(gap => gap.chars.any(c => c.is_space())) {
+  if @has_spaces() {
     // The spaces of "SQL Server" are no reason to split "MySQL".
     if context.is_in_prose() and from.has_spaces() and to.has_only_humps() { return :as_given }
     return :spaces(

@@ -16,11 +16,12 @@ pub data Style {
   join: Join,
   first: Case,  // The case of the first word.
   rest: Case,
-  acronyms: List<Text>,         // A new word that's one of these is written just as it is here.
-  keeps_own_capitals: Bool,     // Whether a word such as "API" is written as it was given.
-  has_small_s: Bool,            // Whether a plural in capitals is written like "URLs".
+  acronyms: List<Text>,  // A new word that's one of these is written just as it is here.
+  keeps_own_capitals: Bool,  // Whether a word such as "API" is written as it was given.
+  has_small_s: Bool,  // Whether a plural in capitals is written like "URLs".
   keeps_hyphens: Bool = false,  // Whether the hyphen of "e-mail" is kept in place of a space.
-  lead: Text = "",              // What's written before the first word.
+  keeps_every_capital: Bool = false,  // Whether "New York" keeps its capitals in any case.
+  lead: Text = "",  // What's written before the first word.
 }
 
 // These stay small in the middle of a title, as in "Bill of Lading".
@@ -63,6 +64,8 @@ fn Style.word(self, phrase: Phrase, at: Size) -> Text {
   require at < phrase.words.size
 
   word = @cased_word(phrase, at)
+  given = phrase.words[at]
+  if @keeps_every_capital and not casing.has_capitals_of(word, given) { return given }
   if @join.is_prose() { return word }
   Text.from_chars(word.char_list().filter(c => not words.is_apostrophe(c)))
 }

@@ -45,8 +45,12 @@ test "a name is only a lone word where it's spelled as it was given, and has no 
   expect renamed("E-mail is not GitHub-based", pairs, :prose) == "Whats-app is not MySql-based"
 }
 
-test "a capital that begins a new word is taken for a style" {
+test "by default, a capital that begins a new word is taken for a style" {
   expect renamed("Paris is big", [("Paris", "New York")]) == "New york is big"
+}
+
+test "with the prose convention, a capital that was only a style may be kept" {
+  expect renamed("a line item", [("line_item", "cartRow")], :prose) == "a cart Row"
 }
 
 test "beside a space, a term's hump doesn't part two words" {
