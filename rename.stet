@@ -80,7 +80,14 @@ pub fn all(text: Str, renamings: [Renaming], convention: Convention = :inferred)
 }
 
 // One number of one renaming.
-type Rule { from: Phrase, to: Phrase, renaming: Size, number: Number, is_number_known: Bool }
+type Rule {
+  from: Phrase,
+  to: Phrase,
+  renaming: Size,
+  number: Number,
+  is_number_known: Bool,
+  has_own_s: Bool,  // Whether a final "s" of `to` is also in its singular.
+}
 
 // Renamings that have been checked and indexed, for use on many texts.
 pub type Renamer { rules: List<Rule>, index: Index }
@@ -112,9 +119,17 @@ pub fn Renamer.new(renamings: [Renaming]) -> Renamer fails Problem {
       }
 
       rule = renaming.rule(position, number)
+      spec rules_before = by_words.values()
       edit earlier = by_words.get_or_insert(rule.from.key(), rule)
       if earlier.to != rule.to { fail :conflict(renaming.from.form(number)) }
-      if not rule.is_number_known { earlier.is_number_known = false }
+      earlier.is_number_known = earlier.is_number_known and rule.is_number_known
+      earlier.has_own_s = earlier.has_own_s or rule.has_own_s
+      prove rules_before.size <= by_words.values().size
+      prove every i, kept in rules_before {
+        by_words.values()[i].from == kept.from and by_words.values()[i].to == kept.to
+      }
+
+      proof kept_rules_still_serve(rules_before, by_words.values(), renamings[..position])
     }
   }
 
@@ -130,19 +145,22 @@ fn Renaming.rule(self, position: Size, number: Number) -> Rule fails Problem {
 
   from = @from.phrase(number)
   to = @to.phrase(number)
+  from_singular = @from.phrase(:singular)
+  to_singular = @to.phrase(:singular)
   singular = Rule {
-    from: @from.phrase(:singular),
-    to: @to.phrase(:singular),
+    from: from_singular,
+    to: to_singular,
     renaming: position,
     number: :singular,
     is_number_known: true,
+    has_own_s: to_singular.has_own_s(to_singular),
   }
 
   // A term whose plural is its singular, such as "sheep", keeps the singular's rule.
   if from.key() == singular.from.key() {
     Rule { ..singular, is_number_known: to == singular.to }
   } else {
-    Rule { ..singular, from, to, number }
+    Rule { ..singular, from, to, number, has_own_s: to.has_own_s(to_singular) }
   }
 }
 
@@ -228,7 +246,7 @@ fn Renamer.changes_to(self, document: Document, winners: [Occurrence]) -> List<C
 fn Rule.rewrite(self, found: Occurrence, document: Document) -> (Text, Bool) {
   proved require found.is_in(document.text), found.word_count == @from.words.size
 
-  inferred = inference.infer(document, found, @from, @to)
+  inferred = inference.infer(document, found, @from, @to, @has_own_s)
   (inferred.style.write(@to), inferred.is_guess or not @is_number_known)
 }
 
@@ -299,6 +317,13 @@ spec fn Renaming.has_problem(self, number: Number, renamings: [Renaming]) -> Boo
 
 spec fn Renaming.is_invalid(self, number: Number) -> Bool {
   phrases.parse(@from.form(number)) is none or phrases.parse(@to.form(number)) is none
+}
+
+proof fn kept_rules_still_serve(before: [Rule], after: [Rule], renamings: [Renaming]) {
+  require serve_all(before, renamings), before.size <= after.size
+  require every at, rule in before { after[at].from == rule.from and after[at].to == rule.to }
+
+  claim serve_all(after, renamings)
 }
 
 proof fn served_renamings_agree(rules: [Rule], renamings: [Renaming]) {

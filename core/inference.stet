@@ -42,7 +42,13 @@ pub fn Document.new(text: Str, convention: Convention) -> Document {
 // belong together.
 pub data Inferred { style: Style, is_guess: Bool }
 
-pub fn infer(document: Document, found: Occurrence, from: Phrase, to: Phrase) -> Inferred {
+pub fn infer(
+  document: Document,
+  found: Occurrence,
+  from: Phrase,
+  to: Phrase,
+  has_own_s: Bool,
+) -> Inferred {
   proved require found.is_in(document.text), found.word_count == from.words.size
 
   sample = Sample.new(document.text, found)
@@ -56,6 +62,7 @@ pub fn infer(document: Document, found: Occurrence, from: Phrase, to: Phrase) ->
   shown = inside else context.join()
   join = shown else document.lone_join(sample.parts[0], context, capitals, to)
   var style = capitals.style(join, context, to)
+  style.has_own_s = has_own_s
   style.keeps_hyphens = from.has_spaces()
   style.keeps_every_capital = context.is_in_prose()
     and (shown is none or sample.has_spaces())

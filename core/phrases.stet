@@ -86,6 +86,13 @@ pub fn Phrase.has_underscores(self) -> Bool { @gaps.any(gap => gap.has('_')) }
 // Whether it has humps and no separator.
 pub fn Phrase.has_only_humps(self) -> Bool { @gaps.has("") and @gaps.all(gap => gap.is_empty()) }
 
+// Whether a final "s" of this form is also in the singular, as that of "news" is. That of "OSs"
+// isn't.
+pub fn Phrase.has_own_s(self, singular: Phrase) -> Bool {
+  last = words.key_of(singular.words[singular.gaps.size])
+  last.ends_with("s") and words.key_of(@words[@gaps.size]) != "{last}s"
+}
+
 // In a phrase with underscores, such as "LINE_ITEM", capitals are only a style.
 pub fn Phrase.has_own_capitals(self, at: Size) -> Bool {
   require at < @words.size

@@ -19,6 +19,7 @@ pub data Style {
   acronyms: List<Text>,  // A new word that's one of these is written just as it is here.
   keeps_own_capitals: Bool,  // Whether a word such as "API" is written as it was given.
   has_small_s: Bool,  // Whether a plural in capitals is written like "URLs".
+  has_own_s: Bool = false,  // Whether a final "s" is no plural's, as that of "news" isn't.
   keeps_hyphens: Bool = false,  // Whether the hyphen of "e-mail" is kept in place of a space.
   keeps_every_capital: Bool = false,  // Whether "New York" keeps its capitals in any case.
   lead: Text = "",  // What's written before the first word.
@@ -75,9 +76,10 @@ fn Style.cased_word(self, phrase: Phrase, at: Size) -> Text {
 
   word = phrase.words[at]
   case = if at == 0 { @first } else { @rest }
+  is_last = at == phrase.gaps.size
   if case is :upper {
-    is_plain_plural = word.ends_with("s") and not word.ends_with("es")
-    if not (@has_small_s and is_plain_plural and at == phrase.gaps.size) { return case.write(word) }
+    is_plain_plural = word.ends_with("s") and not word.ends_with("es") and not @has_own_s
+    if not (@has_small_s and is_plain_plural and is_last) { return case.write(word) }
     return "{case.write(word.trim_suffix("s"))}s"
   }
 
@@ -90,7 +92,11 @@ fn Style.cased_word(self, phrase: Phrase, at: Size) -> Text {
   // A name in camel case begins with a small letter, even if that's part of an acronym.
   if case is :lower and @join is :humps { return case.write(word) }
   key = words.key_of(word)
-  if @acronyms.first_where(acronym => words.key_of(acronym) == key) is some(same) { return same }
+  if @acronyms.first_where(acronym => words.key_of(acronym) == key) is some(same) {
+    is_false_plural = is_last and @has_own_s and casing.is_plural_acronym(same) and same != word
+    return if is_false_plural { Case.upper.write(word) } else { same }
+  }
+
   if @keeps_own_capitals and phrase.has_own_capitals(at) { return word }
 
   is_inside = @join.is_prose() and 0 < at < phrase.gaps.size
