@@ -2,8 +2,6 @@
 
 ## Open questions
 - Should a new term with no space keep its dots and slashes in place of an occurrence with spaces, as it does its hyphens? It doesn't, even with `:prose`, so "Apache Tomcat" becomes "Node Js" and not "Node.js".
-- Should an acronym that ends a title get the title's case? It doesn't, since "Change Your URL" can't be told from "Copy the Google URL".
-- Should a hump part a term's words beside a space or a dot? It doesn't, for the sake of "GitHub account", so "cart.lineItem" doesn't find "cart_line_item".
 
 ## Rules that must always hold
 1. Nothing in my text changes except what the preview shows, and all that it shows is done.
@@ -24,7 +22,8 @@ Finding
 - The letter of an escape is part of the next word.
 - "lineitem", "line.item" and "line/item" are spellings of "line item".
 - Case and the encoding of accents are ignored, but accents aren't. Invisible characters are ignored, and those inside an occurrence go with it.
-- A term's humps part its words if it has no separator but underscores, as in "m_lineItem". In "GitHub account" or "cart.lineItem" they're only spelling.
+- A term's humps part its words if it has no separator but underscores, as in "m_lineItem". Beside a space or a dot they don't, so in "GitHub account" or "cart.lineItem" they're only spelling.
+- "PDFAs" reads as the plural of an acronym, so "PDF" isn't found in "savePDFAs".
 - A one-word term is found across a hump, so "username" finds "userName", but never across a separator.
 - A term's words may be joined by spaces, underscores, one hyphen, dot or slash, or one line break, which may be inside a comment that's marked by `//`, `#`, `--`, `>` or an indented `*`. The comment has to begin its line, and `/*` may open one with stars. A line that has `*/`, or begins with a star that isn't indented, is no such comment, though a term is found from it to a line with a star.
 - A term isn't found across a space, dot or slash that parts two longer names, as in "first_line item" or "line.itemCount".
@@ -49,5 +48,6 @@ Writing
 - A new word's own capitals, as in "API" or "GitHub issue", are kept in prose, and in an identifier only if the old term had an acronym there. A capital at the start of a word isn't its own, so "Python script" may become "python script", except where README.md says that every capital is kept.
 - A capital that was given as a one-letter first word gives no capital in code, or in a longer hyphenated name, even where a sentence could start: "T-shirt-size" becomes "top-size".
 - A term that's only one letter takes its case from the words around it when the text has a capital.
+- An acronym that ends a title doesn't get the title's case.
 - Small words such as "of" stay small inside a title, unless they were given with a capital that's kept.
 - A line break inside an occurrence is kept in place of a space of the new term as it's written, and goes if there's none. So "cart_row" and "e-mail_id" keep it, and "row" and "e-mail" don't.

@@ -53,8 +53,13 @@ test "with the prose convention, a capital that was only a style may be kept" {
   expect renamed("a line item", [("line_item", "cartRow")], :prose) == "a cart Row"
 }
 
-test "beside a space, a term's hump doesn't part two words" {
+test "beside a space or a dot, a term's hump doesn't part two words" {
   expect renamed("line_item_list", [("LineItem list", "cart")]) == "line_item_list"
+  expect renamed("cart_line_item", [("cart.lineItem", "row")]) == "cart_line_item"
+}
+
+test "capitals that end with a small s are the plural of one acronym" {
+  expect renamed("savePDFAs", [("PDF", "file")]) == "savePDFAs"
 }
 
 test "a term isn't found if its line is wrapped at its own punctuation" {
