@@ -92,3 +92,8 @@ test "a new term's capitals are only a style in a longer name, or under another 
   expect renamed("a line item", pairs, each(Convention.inferred, :snake_case, :camel_case))
     == "a new york"
 }
+
+test "a term that was given in two spellings stands as given in either" {
+  pairs = [("AWS", "Google Cloud"), ("aws", "Google Cloud")]
+  expect renamed("on AWS, on aws", pairs, :prose) == "on Google Cloud, on Google Cloud"
+}
