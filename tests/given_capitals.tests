@@ -97,3 +97,22 @@ test "a term that was given in two spellings stands as given in either" {
   pairs = [("AWS", "Google Cloud"), ("aws", "Google Cloud")]
   expect renamed("on AWS, on aws", pairs, :prose) == "on Google Cloud, on Google Cloud"
 }
+
+const spellings: List<Text> = ["line item", "Line Item", "LineItem", "line-item", "Line.item"]
+
+test "another spelling of an old term, in any order, changes nothing where it stands as given" {
+  from = each(spellings)
+  other = each(spellings + ["LINE_ITEM"])
+  text = "Add the {from} now."
+  for to in ["New York", "MySQL", "e-mail", "Wi-Fi"] {
+    alone = renamed(text, [(from, to)], :prose)
+    expect renamed(text, [(other, to), (from, to)], :prose) == alone
+    expect renamed(text, [(from, to), (other, to)], :prose) == alone
+    expect renamed(text, [("{other}|{from}", "{to}|{to}")], :prose) == alone
+  }
+}
+
+test "a new term keeps its hyphens if any spelling of the old one was given with spaces" {
+  pairs = [("line_item", "e-mail"), ("line item", "e-mail")]
+  expect renamed("a line item", pairs, each(Convention.all)) == "a e-mail"
+}
