@@ -36,6 +36,7 @@ Writing
 - Only the term is rewritten, and not an "a", "an" or apostrophe beside it.
 - An old term whose plural is its singular is taken as singular, and marked as a guess if the new forms differ. Its new plural is never written, so it can't cause a conflict.
 - A final "s" that a plural adds to a singular's own may be small, as in "OSs". If two renamings share both plurals, and either new singular has the final "s", it's never small.
+- If an old term is given in several spellings, any of them is enough for the rules that keep a new term's hyphens, humps and capitals as given.
 - Two new terms conflict if they differ at all, even as "dog" and "Dog" do.
 - A replacement that equals what was there isn't listed as a change.
 - Where an occurrence joins its words in several ways, its first separator joins all the new ones, so "lineItem_price" becomes "cart_row_cost". But one that's joined just as its term was given gets a new term with separators as that was given.

@@ -82,6 +82,7 @@ pub fn all(text: Str, renamings: [Renaming], convention: Convention = :inferred)
 // One number of one renaming.
 type Rule {
   from: Phrase,
+  spellings: List<Phrase>,  // Each way that `from` was given, since a term may be repeated.
   to: Phrase,
   renaming: Size,
   number: Number,
@@ -122,8 +123,7 @@ pub fn Renamer.new(renamings: [Renaming]) -> Renamer fails Problem {
       spec rules_before = by_words.values()
       edit earlier = by_words.get_or_insert(rule.from.key(), rule)
       if earlier.to != rule.to { fail :conflict(renaming.from.form(number)) }
-      earlier.is_number_known = earlier.is_number_known and rule.is_number_known
-      earlier.has_own_s = earlier.has_own_s or rule.has_own_s
+      earlier.merge(rule)
       prove rules_before.size <= by_words.values().size
       prove every i, kept in rules_before {
         by_words.values()[i].from == kept.from and by_words.values()[i].to == kept.to
@@ -138,6 +138,13 @@ pub fn Renamer.new(renamings: [Renaming]) -> Renamer fails Problem {
   Renamer { rules, index: Index.new(rules.map(rule => rule.from)) }
 }
 
+// Takes in a rule that renames the same term to the same thing.
+fn Rule.merge(edit self, other: Rule) {
+  for spelling in other.spellings { @spellings.push_unique(spelling) }
+  @is_number_known = @is_number_known and other.is_number_known
+  @has_own_s = @has_own_s or other.has_own_s
+}
+
 fn Renaming.rule(self, position: Size, number: Number) -> Rule fails Problem {
   claim fails == (@is_invalid(number) or @is_invalid(:singular))
   claim if succeeds { result.renaming == position and result.is_of(self) }
@@ -149,6 +156,7 @@ fn Renaming.rule(self, position: Size, number: Number) -> Rule fails Problem {
   to_singular = @to.phrase(:singular)
   singular = Rule {
     from: from_singular,
+    spellings: [from],
     to: to_singular,
     renaming: position,
     number: :singular,
@@ -156,7 +164,8 @@ fn Renaming.rule(self, position: Size, number: Number) -> Rule fails Problem {
     has_own_s: to_singular.has_own_s(to_singular),
   }
 
-  // A term whose plural is its singular, such as "sheep", keeps the singular's rule.
+  // A term whose plural is its singular, such as "sheep", keeps the singular's rule, with the
+  // spelling that was given for this number.
   if from.key() == singular.from.key() {
     Rule { ..singular, is_number_known: to == singular.to }
   } else {
@@ -246,7 +255,7 @@ fn Renamer.changes_to(self, document: Document, winners: [Occurrence]) -> List<C
 fn Rule.rewrite(self, found: Occurrence, document: Document) -> (Text, Bool) {
   proved require found.is_in(document.text), found.word_count == @from.words.size
 
-  inferred = inference.infer(document, found, @from, @to, @has_own_s)
+  inferred = inference.infer(document, found, @from, @spellings, @to, @has_own_s)
   (inferred.style.write(@to), inferred.is_guess or not @is_number_known)
 }
 

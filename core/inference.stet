@@ -46,6 +46,7 @@ pub fn infer(
   document: Document,
   found: Occurrence,
   from: Phrase,
+  spellings: [Phrase],
   to: Phrase,
   has_own_s: Bool,
 ) -> Inferred {
@@ -54,19 +55,27 @@ pub fn infer(
   sample = Sample.new(document.text, found)
   context = Context.new(document.text, found, document.convention)
   whole = document.text[found.start..found.end]
-  is_name = sample.is_lone_name(from, context)
-  var capitals = Capitals.read(sample.parts, sample.gaps, from)
-  if is_name { capitals.take_as_one_word(whole) }
+  name = spellings.first_where(spelling => sample.is_lone_name(spelling, context))
+  var capitals = Capitals.read(sample.parts, sample.gaps, name else from)
+  if name is not none { capitals.take_as_one_word(whole) }
 
-  inside = if is_name { none } else { sample.join(whole, from, to, context) }
+  is_given_with_spaces = spellings.any(spelling => spelling.has_spaces())
+  is_spaced_prose = context.is_in_prose() and sample.has_spaces()
+  inside: Join? = if name is not none {
+    none
+  } else if is_spaced_prose and is_given_with_spaces and to.has_only_humps() {
+    :as_given  // The spaces of "SQL Server" are no reason to split "MySQL".
+  } else {
+    sample.join(whole, from, to)
+  }
+
   shown = inside else context.join()
   join = shown else document.lone_join(sample.parts[0], context, capitals, to)
   var style = capitals.style(join, context, to)
   style.has_own_s = has_own_s
-  style.keeps_hyphens = from.has_spaces()
-  style.keeps_every_capital = context.is_in_prose()
-    and (shown is none or sample.has_spaces())
-    and casing.has_capitals_of(whole, from.words.join(" "))
+  style.keeps_hyphens = is_given_with_spaces
+  style.keeps_every_capital = (is_spaced_prose or (context.is_in_prose() and shown is none))
+    and spellings.any(spelling => casing.has_capitals_of(whole, spelling.words.join(" ")))
   if context.runs_on() and words.first_kind(to.words[0]) is :lower | :upper {
     style.set_off(follows_capital: context.runs_on_from_capital())
   }
@@ -117,12 +126,10 @@ fn Sample.is_lone_name(self, from: Phrase, context: Context) -> Bool {
 }
 
 // Returns none if the occurrence doesn't show how words are joined, as a single word doesn't.
-fn Sample.join(self, whole: Str, from: Phrase, to: Phrase, context: Context) -> Join? {
+fn Sample.join(self, whole: Str, from: Phrase, to: Phrase) -> Join? {
   proved require @gaps.size <= from.gaps.size
 
   if @has_spaces() {
-    // The spaces of "SQL Server" are no reason to split "MySQL".
-    if context.is_in_prose() and from.has_spaces() and to.has_only_humps() { return :as_given }
     return :spaces(
       @gaps.map(gap => Text(if gap.has('\n') or unicode.trim(gap).is_empty() { gap } else { " " }))
     )
