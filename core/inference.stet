@@ -42,6 +42,7 @@ pub fn Document.new(text: Str, convention: Convention) -> Document {
 // belong together.
 pub data Inferred { style: Style, is_guess: Bool }
 
+// `spellings` are all the ways that `from` was given, and `has_own_s` is as in Style.
 pub fn infer(
   document: Document,
   found: Occurrence,
@@ -55,13 +56,13 @@ pub fn infer(
   sample = Sample.new(document.text, found)
   context = Context.new(document.text, found, document.convention)
   whole = document.text[found.start..found.end]
-  name = spellings.first_where(spelling => sample.is_lone_name(spelling, context))
-  var capitals = Capitals.read(sample.parts, sample.gaps, name else from)
-  if name is not none { capitals.take_as_one_word(whole) }
+  is_name = spellings.any(spelling => sample.is_lone_name(spelling, context))
+  var capitals = Capitals.read(sample.parts, sample.gaps, from)
+  if is_name { capitals.take_as_one_word(whole) }
 
   is_given_with_spaces = spellings.any(spelling => spelling.has_spaces())
   is_spaced_prose = context.is_in_prose() and sample.has_spaces()
-  inside: Join? = if name is not none {
+  inside: Join? = if is_name {
     none
   } else if is_spaced_prose and is_given_with_spaces and to.has_only_humps() {
     :as_given  // The spaces of "SQL Server" are no reason to split "MySQL".

@@ -17,6 +17,11 @@ test "a first letter that was given small keeps the capital that the text gives 
     == `label: "Contact point"`
 }
 
+test "a small first letter keeps the text's capital, though the term is repeated with one" {
+  expect renamed("Send an E-mail", [("e-mail", "note"), ("E-mail", "note")], each(Convention.all))
+    == "Send an Note"
+}
+
 test "a first letter that was given as a capital is spelling" {
   expect renamed("T-shirts sell well. Buy a T-shirt.", [("T-shirt", "top")])
     == "Tops sell well. Buy a top."
