@@ -1,7 +1,8 @@
 # Notes
 
 ## Open questions
-- Should a new term with no space keep its dots and slashes in place of an occurrence with spaces, as it does its hyphens? It doesn't, even with `:prose`, so "Apache Tomcat" becomes "Node Js" and not "Node.js".
+- Should a new term's quote be escaped in a string that it would close, or the change be a guess? It's neither, so renaming "line item" to "buyer's row" gives `'One buyer's row'`, which no longer parses.
+- Does a string opened by one quote end with its line even while code is open in it? It doesn't: the code runs to its matching brace, as in Python 3.12, or else to the text's end.
 
 ## Rules that must always hold
 1. Nothing in my text changes except what the preview shows, and all that it shows is done.
@@ -9,11 +10,13 @@
 3. All renamings happen at once: two terms can be swapped, and a replacement is never replaced again.
 4. Where terms overlap, the one with more words wins.
 5. No occurrence is left behind, unless it lost to one that overlaps it.
-6. The new term has the capitals, separators and number of the occurrence that it replaces, apart from the capitals, humps and hyphens that it keeps as I gave them.
+6. The new term has the capitals, separators and number of the occurrence that it replaces, apart from the capitals, humps, hyphens, dots and slashes that it keeps as I gave them, and the small letters after such a dot.
 7. A term that I gave with a small one-letter first word keeps the capital that the text gives it, as any other term does.
-8. With the prose convention, a new term that I gave with humps and no separator never loses a capital or gains a separator where it replaces a lone word.
+8. With the prose convention and no syntax, a new term that I gave with humps and no separator never loses a capital or gains a separator where it replaces a lone word.
 9. With a code convention, a change that joins two lines outside a comment is always marked as a guess.
-10. With the prose convention, where an old term with no underscore stands in a sentence exactly as I gave it, the new term loses no capital and no hyphen that I gave it.
+10. With the prose convention and no syntax, where an old term with no underscore stands in a sentence exactly as I gave it, the new term loses no capital and no hyphen that I gave it.
+11. With a syntax, every change lies wholly within code, one comment or one string, and none in code adds or removes a space or a line break.
+12. A part that I leave alone stays byte for byte as it was, and the other parts get exactly the changes that they otherwise would.
 
 ## Other rules
 Finding
@@ -36,7 +39,7 @@ Writing
 - Only the term is rewritten, and not an "a", "an" or apostrophe beside it.
 - An old term whose plural is its singular is taken as singular, and marked as a guess if the new forms differ. Its new plural is never written, so it can't cause a conflict.
 - A final "s" that a plural adds to a singular's own may be small, as in "OSs". If two renamings share both plurals, and either new singular has the final "s", it's never small.
-- If an old term is given in several spellings, any of them is enough for the rules that keep a new term's hyphens, humps and capitals as given.
+- If an old term is given in several spellings, any of them is enough for the rules that keep a new term's hyphens, dots, slashes, humps and capitals as given.
 - Two new terms conflict if they differ at all, even as "dog" and "Dog" do.
 - A replacement that equals what was there isn't listed as a change.
 - Where an occurrence joins its words in several ways, its first separator joins all the new ones, so "lineItem_price" becomes "cart_row_cost". But one that's joined just as its term was given gets a new term with separators as that was given.
@@ -51,4 +54,16 @@ Writing
 - A term that's only one letter takes its case from the words around it when the text has a capital.
 - An acronym that ends a title doesn't get the title's case.
 - Small words such as "of" stay small inside a title, unless they were given with a capital that's kept.
-- A line break inside an occurrence is kept in place of a space of the new term as it's written, and goes if there's none. So "cart_row" and "e-mail_id" keep it, and "row" and "e-mail" don't.
+- A line break inside an occurrence is kept in place of a space of the new term as it's written, and goes if there's none. So "cart_row" and "e-mail_id" keep it, and "row", "e-mail" and "Node.js" don't.
+- A word after a dot may still gain a capital if a space comes between, as in "St. Louis", or if the dot is the occurrence's, so "Line.Item" becomes "Node.Js". An occurrence with an underscore counts as code here.
+
+With a syntax
+- A carriage return ends a line, as a line feed does.
+- A quote that opens or closes a string is no apostrophe, so `f's3_key'` holds "S3". The name before it, such as `f`, is code.
+- The signs that open and close a comment, a string or its code are never part of a term, so the comment `#todo` holds no "#todo".
+- A comment fills a line if only white space and invisible characters are beside it. A run of `/* … */` lines is one comment too, but a `//` line isn't joined to one, since a change across them could drop the `*/`.
+- In code, a hyphen parts two names even if I gave the term with it, and a new term's hyphens are never written. A dot or a slash only joins the two words that I gave it between, in any spelling of the term.
+- "The text's names" are those of the whole text, with its comments, its strings and any part that's left alone.
+- A string's sentence runs on past the code that it holds, so `f"{n} URLs"` doesn't begin with "URLs".
+- An escape such as `\n` isn't white space, but an escaped line break is.
+- In a comment or a string, a lone word that touches a letter, as "404" does in "http404", is written as code.
