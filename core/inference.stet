@@ -74,7 +74,7 @@ pub fn infer(
   join = shown else document.lone_join(sample.parts[0], context, capitals, to)
   var style = capitals.style(join, context, to)
   style.has_own_s = has_own_s
-  style.keeps_hyphens = is_given_with_spaces
+  style.keeps_signs = is_given_with_spaces
   style.keeps_every_capital = (is_spaced_prose or (context.is_in_prose() and shown is none))
     and spellings.any(spelling => casing.has_capitals_of(whole, spelling.words.join(" ")))
   if context.runs_on() and words.first_kind(to.words[0]) is :lower | :upper {

@@ -20,7 +20,7 @@ pub data Style {
   keeps_own_capitals: Bool,  // Whether a word such as "API" is written as it was given.
   has_small_s: Bool,  // Whether a plural in capitals is written like "URLs".
   has_own_s: Bool = false,  // Whether a final "s" is no plural's, as that of "news" isn't.
-  keeps_hyphens: Bool = false,  // Whether the hyphen of "e-mail" is kept in place of a space.
+  keeps_signs: Bool = false,  // Whether a hyphen, a dot or a slash is kept in place of a space.
   keeps_every_capital: Bool = false,  // Whether "New York" keeps its capitals in any case.
   lead: Text = "",  // What's written before the first word.
 }
@@ -115,13 +115,15 @@ fn Style.gap(self, phrase: Phrase, at: Size) -> Text {
 }
 
 // In a term that has spaces, the rest of a gap is spelling. In any other, each gap is a space,
-// apart from hyphens that are kept.
+// apart from signs that are kept.
 fn Style.spaced_gaps(self, phrase: Phrase) -> List<Text> {
   if phrase.has_spaces() { return phrase.gaps }
   phrase.gaps.map(
-    gap => Text(if @keeps_hyphens and gap.chars.any(phrases.is_hyphen) { gap } else { " " })
+    gap => Text(if @keeps_signs and gap.chars.any(is_spelling_sign) { gap } else { " " })
   )
 }
+
+fn is_spelling_sign(c: Char) -> Bool { c is '.' | '/' or phrases.is_hyphen(c) }
 
 // A line that was wrapped inside the old term is wrapped at the nearest space of the new one.
 fn space(old_gaps: [Text], at: Size, gaps: [Text]) -> Text {

@@ -1,4 +1,4 @@
-// New terms with hyphens, such as "e-mail", in place of an occurrence with spaces.
+// New terms with hyphens, dots or slashes, such as "e-mail", in place of an occurrence with spaces.
 
 import random
 
@@ -12,14 +12,22 @@ test "a new term keeps its hyphen where the occurrence has spaces" {
   ]) == "E-mail is slow. Use e-mail, or e_mail_id."
 }
 
+test "a new term keeps its dots and slashes where it keeps its hyphens" {
+  expect renamed("The build pipeline runs.", [("build pipeline", "CI/CD")], each(Convention.all))
+    == "The CI/CD runs."
+  expect renamed("APACHE TOMCAT", [("Apache Tomcat", "Node.js")], :prose) == "NODE.JS"
+}
+
 table Gap     | text: Str {
   hyphen      | "-"
   hard_hyphen | "\u{2011}"
   two_hyphens | "--"
+  dot         | "."
+  slash       | "/"
   space       | " "
 }
 
-test "any new term of hyphens and spaces is spelled as given, whatever its case and surroundings" (
+test "any new term of signs and spaces is spelled as given, whatever its case and surroundings" (
   gaps: List<Gap>,
   seed: u64,
   convention: Convention,
@@ -41,7 +49,8 @@ test "a line break goes with the occurrence if the new term is written with no s
   expect guesses("# line\n# item", [("line item", to)], convention) == [false]
 }
 
-test "if both terms were given as names, the new one's hyphens are only a style" {
+test "if both terms were given as names, the new one's signs are only a style" {
   from = each("line-item", "line_item", "lineItem")
-  expect renamed("a line item", [(from, "cart-row")], each(Convention.all)) == "a cart row"
+  to = each("cart-row", "cart.row", "cart/row")
+  expect renamed("a line item", [(from, to)], each(Convention.all)) == "a cart row"
 }

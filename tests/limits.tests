@@ -36,8 +36,8 @@ test "by default, a new term with humps takes the spaces of an old one" {
   expect renamed("on SQL Server", [("SQL Server", "MySQL")]) == "on My SQL"
 }
 
-test "a new term with no space loses its dots to the spaces of an old one" {
-  expect renamed("on Apache Tomcat", [("Apache Tomcat", "Node.js")], :prose) == "on Node Js"
+test "a new term with no space loses its underscores to the spaces of an old one" {
+  expect renamed("on Apache Tomcat", [("Apache Tomcat", "node_js")], :prose) == "on Node Js"
 }
 
 test "a name is only a lone word where it's spelled as it was given, and has no hyphen beside it" {
