@@ -75,6 +75,7 @@ pub fn infer(
   var style = capitals.style(join, context, to)
   style.has_own_s = has_own_s
   style.keeps_signs = is_given_with_spaces
+  style.is_in_sentence = sample.is_in_sentence(context, document.convention)
   style.keeps_every_capital = (is_spaced_prose or (context.is_in_prose() and shown is none))
     and spellings.any(spelling => casing.has_capitals_of(whole, spelling.words.join(" ")))
   if context.runs_on() and words.first_kind(to.words[0]) is :lower | :upper {
@@ -113,6 +114,14 @@ fn Document.lone_join(self, word: Str, context: Context, capitals: Capitals, to:
 
 fn begin_alike(a: Str, b: Str) -> Bool {
   (words.first_kind(a), words.first_kind(b)) is (:upper, :upper) | (:lower, :lower)
+}
+
+// Whether it's outside code and longer names.
+fn Sample.is_in_sentence(self, context: Context, convention: Convention) -> Bool {
+  if context.touches_letter() { return false }
+  if @has_spaces() { return true }
+  is_name = context.join() is not none or @gaps.any(gap => gap.has('_'))
+  not (is_name or convention.is_code() or context.is_code())
 }
 
 // In prose, a name such as "GitHub" or "Node.js" is one word, if it's spelled as it was given.

@@ -22,6 +22,7 @@ pub data Style {
   has_own_s: Bool = false,  // Whether a final "s" is no plural's, as that of "news" isn't.
   keeps_signs: Bool = false,  // Whether a hyphen, a dot or a slash is kept in place of a space.
   keeps_every_capital: Bool = false,  // Whether "New York" keeps its capitals in any case.
+  is_in_sentence: Bool = false,  // Whether it's written outside code and longer names.
   lead: Text = "",  // What's written before the first word.
 }
 
@@ -67,8 +68,18 @@ fn Style.word(self, phrase: Phrase, at: Size) -> Text {
   word = @cased_word(phrase, at)
   given = phrase.words[at]
   if @keeps_every_capital and not casing.has_capitals_of(word, given) { return given }
+  if @gains_no_capital(phrase, at) and not casing.has_capitals_of(given, word) { return given }
   if @join.is_prose() { return word }
   Text.from_chars(word.char_list().filter(c => not words.is_apostrophe(c)))
+}
+
+// The "js" of "Node.js" is no word of a title.
+fn Style.gains_no_capital(self, phrase: Phrase, at: Size) -> Bool {
+  require at < phrase.words.size
+
+  if at == 0 or not phrase.gaps[at - 1].ends_with(".") { return false }
+  keeps_dot = @join.is_prose() and @gap(phrase, at - 1).ends_with(".")
+  keeps_dot and @is_in_sentence and @rest is not :upper
 }
 
 fn Style.cased_word(self, phrase: Phrase, at: Size) -> Text {
