@@ -18,7 +18,7 @@ pub type Usage { snake_names: Int, camel_names: Int }
 // Names that begin with a capital aren't counted, since types and constants look alike in both.
 pub fn Usage.of(text: Str) -> Usage {
   var usage = Usage { snake_names: 0, camel_names: 0 }
-  for name in unicode.split_where(text, c => c != '_' and words.kind_of(c) is :other) {
+  for name in unicode.split_where(text, c => not words.is_in_name(c)) {
     if words.first_kind(name) is not :lower { continue }
     if name.trim_end_chars("_").has('_') {
       usage.snake_names += 1

@@ -90,6 +90,8 @@ pub fn is_apostrophe(c: Char) -> Bool { c is '\'' | '’' }
 
 pub fn is_invisible(c: Char) -> Bool { kind_of(c) is :invisible }
 
+pub fn is_in_name(c: Char) -> Bool { c == '_' or kind_of(c) is not :other }
+
 pub fn visible(text: Str) -> Text {
   if text.bytes.is_ascii() { return text }
   Text.from_chars(text.char_list().filter(c => not is_invisible(c)))

@@ -1,0 +1,217 @@
+// Reads source code from left to right, to tell its code, comments and strings apart.
+
+import unicode
+
+import ./words
+
+pub type Syntax = hash | slash
+
+pub type Part = code | comment | string
+
+// One comment, one string with any code that it holds, or one run of code. `start` and `end` leave
+// out its signs, and `opening` is where the first of those begins.
+pub data Passage {
+  part: Part,
+  opening: Size,
+  start: Size,
+  end: Size,
+  is_key: Bool = false,  // Whether it's a string with no white space outside its code.
+}
+
+// Bytes that an occurrence may span. A string has one on each side of any code that it holds.
+pub data Stretch { start: Size, end: Size, passage: Size }
+
+pub data Outline {
+  passages: List<Passage> = [],
+  stretches: List<Stretch> = [],  // These are in the order of the text.
+  signs: List<Size> = [],         // Where each byte is that opens or closes a comment or a string.
+}
+
+// Returns none if these bytes cross an edge of a comment, a string or code.
+pub fn Outline.passage_of(self, start: Size, end: Size) -> Passage? {
+  stretch = try @stretches.get(@stretches.partition_point(each => each.end <= start))
+  if stretch.start <= start and end <= stretch.end { @passages[stretch.passage] } else { none }
+}
+
+// Three quotes come before one, since the first that fits is taken.
+table Quote     | sign: Str | only_in: Syntax? | ends_with_line: Bool {
+  three_singles | "'''"     | :hash            | false
+  three_doubles | "\"\"\""  | :hash            | false
+  single        | "'"       | none             | true
+  double        | "\""      | none             | true
+  backtick      | "`"       | :slash           | false
+}
+
+table Comment | syntax: Syntax | opening: Str | closing: Str {
+  hash        | :hash          | "#"          | ""
+  slashes     | :slash         | "//"         | ""
+  block       | :slash         | "/*"         | "*/"
+}
+
+type OpenString {
+  quote: Quote,
+  is_formatted: Bool,  // As f"…" is.
+  passage: Size,
+  braces: Size = 0,  // How many are open in its code, counting the one that began that code.
+}
+
+type Scanner {
+  text: Str,
+  syntax: Syntax,
+  outline: Outline = Outline {},
+  start: Size = 0,                 // Where the stretch that's being read begins.
+  strings: List<OpenString> = [],  // Each is in the code of the one before.
+  line_filler: Comment? = none,    // The comment that ends at `start`, if it fills its line.
+}
+
+const line_breaks = ascii_set("\r\n")
+
+pub fn scan(text: Str, syntax: Syntax) -> Outline {
+  var scanner = Scanner { text, syntax }, at: Size = 0
+  while at < text.size {
+    at = if scanner.is_in_string() { scanner.read_string(at) } else { scanner.read_code(at) }
+  }
+
+  scanner.end_stretch(text.size, next: text.size)
+  scanner.outline
+}
+
+fn Scanner.is_in_string(self) -> Bool { @strings.last() is some(string) and string.braces == 0 }
+
+fn Scanner.has(self, sign: Str, at: Size) -> Bool { @text.bytes[at..].starts_with(sign) }
+
+// Each method that reads from `at` returns where to go on.
+fn Scanner.read_code(edit self, at: Size) -> Size {
+  if @quote_at(at) is some(quote) { return @open_string(at, quote) }
+  if @strings.is_empty() {
+    comment = Comment.all.first_where(each => each.syntax == @syntax and @has(each.opening, at))
+    return if comment is some(kind) { @read_comment(at, kind) } else { at + 1 }
+  }
+
+  last = @strings.size - 1
+  if @text[at] == '{' { @strings[last].braces += 1 }
+  if @text[at] == '}' {
+    if @strings[last].braces == 1 { @end_stretch(at, next: at + 1) }
+    @strings[last].braces -= 1
+  }
+
+  at + 1
+}
+
+fn Scanner.quote_at(self, at: Size) -> Quote? {
+  Quote.all.first_where(quote => (quote.only_in else @syntax) == @syntax and @has(quote.sign, at))
+}
+
+fn Scanner.open_string(edit self, at: Size, quote: Quote) -> Size {
+  name = unicode.split_suffix_where(@text[@start..at], words.is_in_name).1
+  is_formatted = @syntax is :hash and words.visible(name).lower_ascii() is "f" | "fr" | "rf"
+  start = at + quote.sign.size
+  @end_stretch(at, next: start)
+  @add_sign(at, start)
+  @strings.push(OpenString { quote, is_formatted, passage: @outline.passages.size })
+  @outline.passages.push(Passage {
+    part: :string,
+    opening: at,
+    start,
+    end: @text.size,
+    is_key: true,
+  })
+
+  start
+}
+
+fn Scanner.read_string(edit self, at: Size) -> Size {
+  string = @strings[@strings.size - 1]
+  if @has("\\\r\n", at) { return at + 3 }
+  if @text[at] == '\\' or (string.is_formatted and @has("\{\{", at)) { return at + 2 }
+  if string.is_formatted and @text[at] == '{' { return @open_code(at, at + 1) }
+  if string.quote is :backtick and @has("$\{", at) { return @open_code(at, at + 2) }
+  if @has(string.quote.sign, at) {
+    @close_string(at, at + string.quote.sign.size)
+    return @start
+  }
+
+  if string.quote.ends_with_line and line_breaks.has(@text[at]) { @close_string(at, at) }
+  at + 1
+}
+
+fn Scanner.open_code(edit self, at: Size, start: Size) -> Size {
+  @end_stretch(at, next: start)
+  @strings[@strings.size - 1].braces = 1
+  start
+}
+
+fn Scanner.close_string(edit self, end: Size, next: Size) {
+  @end_stretch(end, next)
+  @add_sign(end, next)
+  string = @strings.remove(@strings.size - 1)
+  @outline.passages[string.passage].end = end
+}
+
+fn Scanner.read_comment(edit self, at: Size, comment: Comment) -> Size {
+  start = at + comment.opening.size
+  (end, next) = comment.ends(@text, start)
+  fills_line = is_whole_line(@text, at, next)
+  if fills_line and @line_filler == some(comment) and is_one_line_break(@text[@start..at]) {
+    edit stretch = @outline.stretches[@outline.stretches.size - 1]
+    stretch.end = end
+    @outline.passages[stretch.passage].end = end
+  } else {
+    @end_stretch(at, next: start)
+    @outline.add(Passage { part: :comment, opening: at, start, end })
+  }
+
+  @add_sign(at, start)
+  @add_sign(end, next)
+  @start = next
+  @line_filler = if fills_line { comment } else { none }
+  next
+}
+
+// Returns where a comment's inside ends, and where its closing sign does.
+fn Comment.ends(self, text: Str, start: Size) -> (Size, Size) {
+  rest = text[start..]
+  found = if @closing.is_empty() { rest.find_in(line_breaks) } else { rest.find_bytes(@closing) }
+  size = found else return (text.size, text.size)
+  (start + size, start + size + @closing.size)
+}
+
+fn is_whole_line(text: Str, start: Size, end: Size) -> Bool {
+  before = unicode.split_suffix_where(text[..start], is_padding).0
+  after = unicode.split_prefix_where(text[end..], is_padding).1
+  words.last_char(before) is none | some('\n' | '\r')
+    and words.first_char(after) is none | some('\n' | '\r')
+    and text[start..end].find_in(line_breaks) is none
+}
+
+fn is_one_line_break(text: Str) -> Bool {
+  unicode.trim_where(text, is_padding) is "\n" | "\r\n" | "\r"
+}
+
+fn is_padding(c: Char) -> Bool {
+  (c.is_space() and c is not '\n' | '\r') or words.is_invisible(c)
+}
+
+// Ends the code or the string's text that's being read. The next stretch begins at `next`.
+fn Scanner.end_stretch(edit self, end: Size, next: Size) {
+  if @is_in_string() {
+    passage = @strings[@strings.size - 1].passage
+    @outline.stretches.push(Stretch { start: @start, end, passage })
+    if @text[@start..end].chars.any(c => c.is_space()) { @outline.passages[passage].is_key = false }
+  } else if @start < end {
+    @outline.add(Passage { part: :code, opening: @start, start: @start, end })
+  }
+
+  @start = next
+  @line_filler = none
+}
+
+fn Scanner.add_sign(edit self, start: Size, end: Size) {
+  for at in start..end { @outline.signs.push(at) }
+}
+
+// Adds a passage that's all one stretch.
+fn Outline.add(edit self, passage: Passage) {
+  @stretches.push(Stretch { start: passage.start, end: passage.end, passage: @passages.size })
+  @passages.push(passage)
+}
