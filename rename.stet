@@ -8,6 +8,7 @@ must terminate
 import ./core/conventions
 import ./core/excerpts { Position }
 import ./core/inference { Document }
+import ./core/outline
 import ./core/overlaps
 import ./core/phrases { Phrase }
 import ./core/search { Index, Occurrence }
@@ -26,6 +27,12 @@ pub type Number = singular | plural
 // for code if the signs around it say so. For source code, name `snake_case` or `camel_case`.
 pub type Convention = conventions.Convention
 
+// How source code marks its comments and strings: `hash` as in Python, or `slash` as in JavaScript.
+pub type Syntax = outline.Syntax
+
+// It's `code`, `comment` or `string`. Code inside a string counts as code.
+pub type Part = outline.Part
+
 pub data Change {
   start: Size,  // Where `before` begins in the original text, in bytes.
   end: Size,
@@ -40,6 +47,7 @@ pub data Change {
   // The text didn't settle the number or how to join the new words, or the change may span two
   // statements of code.
   is_guess: Bool,
+  part: Part? = none,  // It's none without a syntax.
 }
 
 // The changes are in the order of the text.
@@ -49,7 +57,13 @@ pub data Renamed { text: Text, changes: List<Change> }
 Change is Shown {
   fn text(self) -> Text {
     excerpt = excerpts.printable("{@leading.trim_start()}[{@before} → {@after}]{@trailing}")
-    "{@line}:{@column}: {excerpt}{if @is_guess { "  (a guess)" } else { "" }}"
+    place = match @part {
+      some(:comment) => "  (in a comment)"
+      some(:string) => "  (in a string)"
+      some(:code) | none => ""
+    }
+
+    "{@line}:{@column}: {excerpt}{place}{if @is_guess { "  (a guess)" } else { "" }}"
   }
 }
 
@@ -69,14 +83,20 @@ Problem is Shown {
 }
 
 // Applies all the renamings to the text at once.
-pub fn all(text: Str, renamings: [Renaming], convention: Convention = :inferred) -> Renamed
-    fails Problem {
+pub fn all(
+  text: Str,
+  renamings: [Renaming],
+  convention: Convention = :inferred,
+  syntax: Syntax? = none,
+) -> Renamed fails Problem {
   claim if succeeds { is_faithful(result, text) }
 
   // So all that's claimed of `apply` holds here too.
-  claim if succeeds { result == Renamer.new(renamings).apply(text, convention) }
+  claim if succeeds {
+    result == Renamer.new(renamings).apply(text, convention, syntax)
+  }
 
-  Renamer.new(renamings).apply(text, convention)
+  Renamer.new(renamings).apply(text, convention, syntax)
 }
 
 // One number of one renaming.
@@ -186,24 +206,31 @@ fn Term.phrase(self, number: Number) -> Phrase {
 
 // Everything is found in the original text before anything is written, so a replacement is never
 // replaced again.
-pub fn Renamer.apply(self, text: Str, convention: Convention = :inferred) -> Renamed {
-  spec found = @index.find_all(text)
+pub fn Renamer.apply(
+  self,
+  text: Str,
+  convention: Convention = :inferred,
+  syntax: Syntax? = none,
+) -> Renamed {
+  spec source = Document.new(text, convention, syntax)
+  spec found = @index.find_all(source.layout)
   spec chosen = overlaps.winners(found, text.size)
 
   claim is_faithful(result, text)
 
   // These lead from the text to its occurrences, to their winners, and to the changes.
-  claim @index.finds_words(found, text)
+  claim @index.finds_words(found, source.layout)
     and overlaps.are_winners(chosen, found)
-    and @renames_exactly(chosen, result.changes, Document.new(text, convention))
+    and @renames_exactly(chosen, result.changes, source)
 
-  winners = overlaps.winners(@index.find_all(text), text.size)
-  changes = @changes_to(Document.new(text, convention), winners)
+  document = Document.new(text, convention, syntax)
+  winners = overlaps.winners(@index.find_all(document.layout), text.size)
+  changes = @changes_to(document, winners)
   Renamed { text: splice(text, changes), changes }
 }
 
 fn Renamer.changes_to(self, document: Document, winners: [Occurrence]) -> List<Change> {
-  spec original = document.text
+  spec original = document.layout.text
 
   proved require every at in 1..winners.size { winners[at - 1].end <= winners[at].start }
   proved require every winner in winners {
@@ -218,7 +245,7 @@ fn Renamer.changes_to(self, document: Document, winners: [Occurrence]) -> List<C
     replaces_whole_words(change, original) and is_placed(change, original)
   }
 
-  text = document.text
+  text = document.layout.text
   var changes = List<Change>(), position = Position {}
   for at, found in winners {
     invariant if changes.last() is some(last) { at > 0 and last.end <= winners[at - 1].end }
@@ -245,6 +272,7 @@ fn Renamer.changes_to(self, document: Document, winners: [Occurrence]) -> List<C
       renaming: rule.renaming,
       number: rule.number,
       is_guess,
+      part: document.layout.passage_of(found.start, found.end)?.part,
     })
   }
 
@@ -253,7 +281,7 @@ fn Renamer.changes_to(self, document: Document, winners: [Occurrence]) -> List<C
 
 // Returns the new term in the occurrence's style, and whether that's a guess.
 fn Rule.rewrite(self, found: Occurrence, document: Document) -> (Text, Bool) {
-  proved require found.is_in(document.text), found.word_count == @from.words.size
+  proved require found.is_in(document.layout.text), found.word_count == @from.words.size
 
   inferred = inference.infer(document, found, @from, @spellings, @to, @has_own_s)
   (inferred.style.write(@to), inferred.is_guess or not @is_number_known)
@@ -361,7 +389,9 @@ spec fn Renamer.renames_exactly(
   changes: [Change],
   document: Document,
 ) -> Bool {
-  (every winner in winners { winner.is_in(document.text) and winner.is_of(@index.phrases) })
+  (every winner in winners {
+    winner.is_in(document.layout.text) and winner.is_of(@index.phrases)
+  })
     and (every change in changes {
       any winner in winners { @rules[winner.phrase].makes(change, winner, document) }
     })
@@ -380,7 +410,8 @@ spec fn Rule.makes(self, change: Change, found: Occurrence, document: Document) 
 }
 
 spec fn Rule.keeps(self, found: Occurrence, document: Document) -> Bool {
-  @from == @to or @rewrite(found, document).0 == between(document.text, found.start, found.end)
+  @from == @to
+    or @rewrite(found, document).0 == between(document.layout.text, found.start, found.end)
 }
 
 spec fn are_in_order(changes: [Change]) -> Bool {

@@ -6,6 +6,8 @@ import ./capitals { Capitals }
 import ./casing
 import ./context { Context }
 import ./conventions { Convention, Usage, identifier_join }
+import ./layout { Layout }
+import ./outline { Syntax }
 import ./phrases { Phrase }
 import ./search { Occurrence }
 import ./style { Join, Style }
@@ -32,10 +34,10 @@ fn Sample.new(text: Str, found: Occurrence) -> Sample {
 fn Sample.has_spaces(self) -> Bool { @gaps.any(gap => gap.chars.any(c => c.is_space())) }
 
 // What's known of a text as a whole.
-pub data Document { text: Str, convention: Convention, usage: Usage }
+pub data Document { layout: Layout, convention: Convention, usage: Usage }
 
-pub fn Document.new(text: Str, convention: Convention) -> Document {
-  Document { text, convention, usage: Usage.of(text) }
+pub fn Document.new(text: Str, convention: Convention, syntax: Syntax?) -> Document {
+  Document { layout: Layout(text, syntax), convention, usage: Usage.of(text) }
 }
 
 // `is_guess` says that the text didn't settle how to join the new words, or that the old ones
@@ -51,11 +53,11 @@ pub fn infer(
   to: Phrase,
   has_own_s: Bool,
 ) -> Inferred {
-  proved require found.is_in(document.text), found.word_count == from.words.size
+  proved require found.is_in(document.layout.text), found.word_count == from.words.size
 
-  sample = Sample.new(document.text, found)
-  context = Context.new(document.text, found, document.convention)
-  whole = document.text[found.start..found.end]
+  sample = Sample.new(document.layout.text, found)
+  context = Context.new(document.layout.text, found, document.convention)
+  whole = document.layout.text[found.start..found.end]
   is_name = spellings.any(spelling => sample.is_lone_name(spelling, context))
   var capitals = Capitals.read(sample.parts, sample.gaps, from)
   if is_name { capitals.take_as_one_word(whole) }
@@ -85,7 +87,7 @@ pub fn infer(
   // In code, the hyphen of "end-count" may be a minus too, and a line break may end a statement.
   is_code = document.convention.is_code()
   is_join_guessed = shown is none or (is_code and inside is none and join.is_hyphen())
-  may_span_statements = is_code and found.wraps_outside_comment(document.text)
+  may_span_statements = is_code and found.wraps_outside_comment(document.layout.text)
   Inferred { style, is_guess: (is_join_guessed and to.words.size > 1) or may_span_statements }
 }
 
@@ -140,9 +142,11 @@ fn Sample.join(self, whole: Str, from: Phrase, to: Phrase) -> Join? {
   proved require @gaps.size <= from.gaps.size
 
   if @has_spaces() {
-    return :spaces(
-      @gaps.map(gap => Text(if gap.has('\n') or unicode.trim(gap).is_empty() { gap } else { " " }))
-    )
+    // The old term's own signs go with it, but a comment's margin stays.
+    return :spaces(@gaps.map(gap => {
+      has_margin = gap.has('\n') or (gap.has('\r') and not from.gaps.has(gap))
+      Text(if has_margin or unicode.trim(gap).is_empty() { gap } else { " " })
+    }))
   }
 
   // No one separator would turn "cart.line_item" into "cart.order_entry".

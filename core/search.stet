@@ -5,6 +5,8 @@
 
 import unicode
 
+import ./layout { Layout }
+import ./outline { Passage }
 import ./phrases { Phrase }
 import ./wholeness
 import ./words
@@ -111,19 +113,20 @@ fn spelling_of(phrase: Phrase, position: Size, key_of: fn(Str) -> Text) -> Spell
   Spelling { key, breaks, phrase: position }
 }
 
-pub fn Index.find_all(self, text: Str) -> List<Occurrence> {
-  claim every each in result { wholeness.is_whole(text, each.start, each.end) }
-  claim every each in result { each.is_in(text) and each.is_of(@phrases) }
+pub fn Index.find_all(self, layout: Layout) -> List<Occurrence> {
+  claim every each in result { wholeness.is_whole(layout.text, each.start, each.end) }
+  claim every each in result { each.is_in(layout.text) and each.is_of(@phrases) }
 
-  claim @finds_words(result, text)
+  claim @finds_words(result, layout)
 
+  text = layout.bare[..]
   var found = List<Occurrence>(), start: Size = 0
   while start < text.size {
     invariant every at in 0..start {
-      if words.is_edge(text, at) { @finds_word(found, text, at) }
+      if words.is_edge(text, at) { @finds_word(found, layout, at) }
     }
 
-    found.append(@find_at(text, start))
+    found.append(@find_at(layout, start))
     start = words.piece_end(text, start)
   }
 
@@ -131,14 +134,15 @@ pub fn Index.find_all(self, text: Str) -> List<Occurrence> {
 }
 
 // Every word of the text that's a phrase of one word has been found.
-pub spec fn Index.finds_words(self, found: [Occurrence], text: Str) -> Bool {
-  every at in 0..text.size {
-    if words.is_edge(text, at) { @finds_word(found, text, at) }
+pub spec fn Index.finds_words(self, found: [Occurrence], layout: Layout) -> Bool {
+  every at in 0..layout.bare.size {
+    if words.is_edge(layout.bare, at) { @finds_word(found, layout, at) }
   }
 }
 
 // If the piece that begins at `start` is a phrase of one word, in any case, then it's been found.
-spec fn Index.finds_word(self, found: [Occurrence], text: Str, start: Size) -> Bool {
+spec fn Index.finds_word(self, found: [Occurrence], layout: Layout, start: Size) -> Bool {
+  text = layout.bare
   if start >= text.size or not text.is_boundary(start) { return true }
   end = words.piece_end(text, start)
   key = words.key_of(text[start..end])
@@ -146,7 +150,7 @@ spec fn Index.finds_word(self, found: [Occurrence], text: Str, start: Size) -> B
     phrase.words.size == 1 and words.key_of(phrase.words[0]) == key
   }
 
-  if is_phrase and key.size > 0 {
+  if is_phrase and key.size > 0 and layout.is_unbroken(start, end) {
     any each in found { each.start == start and each.end == end }
   } else {
     true
@@ -154,14 +158,15 @@ spec fn Index.finds_word(self, found: [Occurrence], text: Str, start: Size) -> B
 }
 
 // Reads one piece after another, for as long as some key begins with what has been read.
-fn Index.find_at(self, text: Str, start: Size) -> List<Occurrence> {
-  proved require text.is_boundary(start)
-  claim @finds_word(result, text, start)
-  claim every each in result { each.is_in(text) and each.is_of(@phrases) }
+fn Index.find_at(self, layout: Layout, start: Size) -> List<Occurrence> {
+  proved require layout.bare.is_boundary(start)
+  claim @finds_word(result, layout, start)
+  claim every each in result { each.is_in(layout.bare) and each.is_of(@phrases) }
   claim every each in result {
-    each.start == start and not wholeness.is_inside_word(text, each.end)
+    each.start == start and not wholeness.is_inside_word(layout.bare, each.end)
   }
 
+  text = layout.bare[..]
   var found = List<Occurrence>(), key = "", joints = List<Joint>(), at = start
   while at < text.size {
     decreases text.size - at
@@ -170,7 +175,7 @@ fn Index.find_at(self, text: Str, start: Size) -> List<Occurrence> {
     invariant if at == start {
       key.size == 0 and joints.size == 0
     } else {
-      @finds_word(found, text, start)
+      @finds_word(found, layout, start)
     }
 
     end = words.piece_end(text, at)
@@ -178,9 +183,10 @@ fn Index.find_at(self, text: Str, start: Size) -> List<Occurrence> {
     key.add(piece)
     candidates = @spellings[@spellings.partition_point(spelling => spelling.key < key)..]
     if piece.is_empty() or candidates.is_empty() or not candidates[0].key.starts_with(key) { break }
+    if not layout.is_unbroken(start, end) { break }
 
     equal = candidates[..candidates.partition_point(spelling => spelling.key == key)]
-    if best_fit(equal, text, Span { start, end }, joints) is some(fit) { found.push(fit) }
+    if best_fit(equal, layout, Span { start, end }, joints) is some(fit) { found.push(fit) }
 
     at = end + gap_size(text[end..])
     joints.push(Joint { offset: key.size, gap: Span { start: end, end: at } })
@@ -205,12 +211,12 @@ fn is_in_gap(c: Char) -> Bool { phrases.is_separator(c) or words.is_invisible(c)
 
 // Chooses among phrases that have the same letters. One whose words all show comes first, so that
 // "login" isn't taken for "log in" when both are being renamed.
-fn best_fit(spellings: [Spelling], text: Str, span: Span, joints: [Joint]) -> Occurrence? {
+fn best_fit(spellings: [Spelling], layout: Layout, span: Span, joints: [Joint]) -> Occurrence? {
   proved require span.start < span.end,
-    span.is_in(text),
-    are_joints_of(joints, text, span.start, span.end)
+    span.is_in(layout.bare),
+    are_joints_of(joints, layout.bare, span.start, span.end)
   claim if result is some(fit) {
-    fit.start == span.start and fit.end == span.end and fit.is_in(text)
+    fit.start == span.start and fit.end == span.end and fit.is_in(layout.bare)
   }
 
   claim if result is some(fit) {
@@ -225,23 +231,25 @@ fn best_fit(spellings: [Spelling], text: Str, span: Span, joints: [Joint]) -> Oc
   for at, spelling in spellings {
     invariant if joints.size == 0 { fits.size == at }
 
-    if spelling.fit(text, span, joints) is some(fit) { fits.push(fit) }
+    if spelling.fit(layout, span, joints) is some(fit) { fits.push(fit) }
   }
 
   fits.min_by(fit => (fit.gaps.size + 1 < fit.word_count, -fit.word_count))
 }
 
-fn Spelling.fit(self, text: Str, span: Span, joints: [Joint]) -> Occurrence? {
+fn Spelling.fit(self, layout: Layout, span: Span, joints: [Joint]) -> Occurrence? {
   proved require span.start < span.end,
-    span.is_in(text),
-    are_joints_of(joints, text, span.start, span.end)
+    span.is_in(layout.bare),
+    are_joints_of(joints, layout.bare, span.start, span.end)
   claim if result is some(fit) {
-    fit.start == span.start and fit.end == span.end and fit.is_in(text)
+    fit.start == span.start and fit.end == span.end and fit.is_in(layout.bare)
   }
 
   claim if result is some(fit) { fit.phrase == @phrase and fit.word_count == @breaks.size + 1 }
   claim if joints.size == 0 { result is not none }
 
+  text = layout.bare[..]
+  passage = layout.passage_of(span.start, span.end)
   var gaps = List<Span>(), is_as_given = @breaks.any(each => each.gap != " ")
   for done, joint in joints {
     invariant if gaps.size > 0 { @breaks[gaps.size - 1].offset <= joints[done - 1].offset }
@@ -250,7 +258,7 @@ fn Spelling.fit(self, text: Str, span: Span, joints: [Joint]) -> Occurrence? {
     gap = words.visible(text[joint.gap.start..joint.gap.end])
     at = @breaks.partition_point(each => each.offset < joint.offset)
     if @breaks.get(at) is some(own) and own.offset == joint.offset {
-      is_allowed = gap == own.gap or can_join(gap) or wraps_comment(text[..joint.gap.start], gap)
+      is_allowed = gap == own.gap or can_join(gap) or wraps_at_margin(layout, passage, joint.gap)
       if not is_allowed { return none }
       if gap != own.gap { is_as_given = false }
       gaps.push(joint.gap)
@@ -281,6 +289,19 @@ pub fn can_join(gap: Str) -> Bool {
     or gap.chars.all(is_blank)
     or (gap.char_count() == 1 and gap.chars.all(c => not c.is_space()))
     or unicode.trim_where(gap, c => is_blank(c) or c == '\t') is "\n" | "\r\n" | "\r"
+}
+
+// Whether a line is wrapped at this gap, with a margin that's still there in the bare text.
+fn wraps_at_margin(layout: Layout, passage: Passage?, span: Span) -> Bool {
+  gap = words.visible(layout.bare[span.start..span.end])
+  inside = passage else return wraps_comment(layout.bare[..span.start], gap)
+  if inside.part is :comment and (gap.has('*') or gap.has('/')) {
+    // Only the comment's own signs tell "///" or " *" from a path or a bullet.
+    with_signs = words.visible(layout.text[span.start..span.end])
+    wraps_comment(layout.text[inside.opening..span.start], with_signs)
+  } else {
+    wraps_comment(layout.bare[inside.start..span.start], gap)
+  }
 }
 
 // Whether the gap leads from one line of a comment or a quotation to the next. A star that isn't

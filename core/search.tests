@@ -3,7 +3,7 @@ fn index_of(terms: [Str]) -> Index {
 }
 
 fn found(terms: [Str], text: Str) -> List<Text> {
-  index_of(terms).find_all(text).map(each => Text(text[each.start..each.end]))
+  index_of(terms).find_all(Layout(text)).map(each => Text(text[each.start..each.end]))
 }
 
 test "a term is found in every spelling" {
@@ -69,5 +69,5 @@ test "occurrences that overlap are all found" {
 
 test "of two terms with the same letters, the one that's written is found" {
   index = index_of(["log in", "login"])
-  expect index.find_all("login, log in, LogIn").map(each => each.phrase) == [1, 0, 0]
+  expect index.find_all(Layout("login, log in, LogIn")).map(each => each.phrase) == [1, 0, 0]
 }

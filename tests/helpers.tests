@@ -1,6 +1,6 @@
 import random
 
-import rename { Convention, Renaming, Term }
+import rename { Convention, Part, Renaming, Syntax, Term }
 
 // A term is "singular|plural", or just a singular whose plural adds an s.
 pub fn term(forms: Str) -> Term {
@@ -10,14 +10,31 @@ pub fn term(forms: Str) -> Term {
 
 pub fn renaming(from: Str, to: Str) -> Renaming { Renaming { from: term(from), to: term(to) } }
 
-pub fn renamed(text: Str, pairs: [(Str, Str)], convention: Convention = :inferred) -> Text {
-  rename.all(text, pairs.map(((from, to)) => renaming(from, to)), convention).text
+pub fn renamed(
+  text: Str,
+  pairs: [(Str, Str)],
+  convention: Convention = :inferred,
+  syntax: Syntax? = none,
+) -> Text {
+  rename.all(text, pairs.map(((from, to)) => renaming(from, to)), convention, syntax).text
 }
 
 // Returns whether each change is a guess.
-pub fn guesses(text: Str, pairs: [(Str, Str)], convention: Convention = :inferred) -> List<Bool> {
-  changes = rename.all(text, pairs.map(((from, to)) => renaming(from, to)), convention).changes
+pub fn guesses(
+  text: Str,
+  pairs: [(Str, Str)],
+  convention: Convention = :inferred,
+  syntax: Syntax? = none,
+) -> List<Bool> {
+  changes =
+    rename.all(text, pairs.map(((from, to)) => renaming(from, to)), convention, syntax).changes
   changes.map(change => change.is_guess)
+}
+
+// Returns the part that each change is in.
+pub fn parts(text: Str, pairs: [(Str, Str)], syntax: Syntax) -> List<Part> {
+  changes = rename.all(text, pairs.map(((from, to)) => renaming(from, to)), syntax: syntax).changes
+  changes.map(change => change.part else panic("with a syntax, each change has a part"))
 }
 
 const surroundings: List<Text> = [
