@@ -155,7 +155,10 @@ pub fn Renamer.new(renamings: [Renaming]) -> Renamer fails Problem {
 
   rules = by_words.values()
   proof served_renamings_agree(rules, renamings)
-  Renamer { rules, index: Index.new(rules.map(rule => rule.from)) }
+  Renamer {
+    rules,
+    index: Index.new(rules.map(rule => rule.from), rules.map(rule => rule.spellings)),
+  }
 }
 
 // Takes in a rule that renames the same term to the same thing.

@@ -4,6 +4,8 @@ import unicode
 
 import ./casing { Case }
 import ./conventions { Convention }
+import ./layout { Layout }
+import ./outline { Part }
 import ./phrases
 import ./search { Occurrence }
 import ./style { Join }
@@ -31,38 +33,50 @@ fn neighbor_after(text: Str) -> Neighbor {
 // A sign may have a mark, as many emoji do.
 fn is_outside_words(c: Char) -> Bool { words.kind_of(c) is :other | :invisible | :mark }
 
+// What an occurrence is taken for. If that's unknown, the signs around it decide.
+type Setting = prose | code | unknown
+
 pub type Context {
+  pub readonly part: Part?,
   previous: Neighbor,
   next: Neighbor,
   has_hump_before: Bool,
   has_hump_after: Bool,
   has_minus_after: Bool,  // As "count-1" has in code.
-  is_known_prose: Bool,
+  setting: Setting,
 }
 
-pub fn Context.new(text: Str, found: Occurrence, convention: Convention) -> Context {
-  proved require found.is_in(text)
+pub fn Context.new(layout: Layout, found: Occurrence, convention: Convention) -> Context {
+  proved require found.is_in(layout.text)
 
-  next = neighbor_after(text[found.end..])
+  text = layout.bare[..]
+  passage = layout.passage_of(found.start, found.end)
+  next = neighbor_after(text[found.end..(passage?.end else text.size)])
   is_word_in_code = convention.is_code() and found.gaps.is_empty()
   Context {
-    previous: neighbor_before(text[..found.start]),
+    part: passage?.part,
+    previous: neighbor_before(text[(passage?.start else 0)..found.start]),
     next,
     has_hump_before: phrases.is_hump(text, found.start),
     has_hump_after: phrases.is_hump(text, found.end),
     has_minus_after: is_word_in_code and next.gap == "-" and words.first_kind(next.word) is :digit,
-    is_known_prose: convention is :prose,
+    setting: if passage?.part is some(:code) {
+      :code
+    } else if convention is :prose {
+      :prose
+    } else {
+      :unknown
+    },
   }
 }
 
 // Returns how the longer name that the occurrence is part of joins its words, if there is one.
 pub fn Context.join(self) -> Join? {
   if @has_hump_before or @has_hump_after { return :humps }
-  for separator in ["_", "-"] {
-    if @previous.is_joined_by(separator)
-        or (@next.is_joined_by(separator) and not @has_minus_after) {
-      return :separator(separator)
-    }
+  if @previous.is_joined_by("_") or @next.is_joined_by("_") { return :separator("_") }
+  if @part is some(:code) { return none }
+  if @previous.is_joined_by("-") or (@next.is_joined_by("-") and not @has_minus_after) {
+    return :separator("-")
   }
 
   is_flag = @previous.gap == "--" and @previous.word.is_empty() or @previous.gap.ends_with(" --")
@@ -85,7 +99,7 @@ pub fn Context.touches_letter(self) -> Bool {
 }
 
 // Even with the prose convention, an occurrence that touches a letter is part of a name.
-pub fn Context.is_in_prose(self) -> Bool { @is_known_prose and not @touches_letter() }
+pub fn Context.is_in_prose(self) -> Bool { @setting is :prose and not @touches_letter() }
 
 fn Neighbor.is_adjacent_letter(self) -> Bool {
   @gap.is_empty() and words.first_kind(@word) is :lower | :upper
@@ -94,9 +108,12 @@ fn Neighbor.is_adjacent_letter(self) -> Bool {
 const signs_before: List<Text> = ["_", "$", "@", "#", ".", "/", "<", "`", "::", "->"]
 const signs_after: List<Text> = ["_", "(", "[", "/", "`", "::", "->", "=", " =", " :="]
 
-// Whether the occurrence is written as only code would be, as in "cat.name" or "feed(cat)".
 pub fn Context.is_code(self) -> Bool {
-  if @is_known_prose { return false }
+  @setting is :code or (@setting is :unknown and @has_signs_of_code())
+}
+
+// Whether the occurrence is written as only code would be, as in "cat.name" or "feed(cat)".
+fn Context.has_signs_of_code(self) -> Bool {
   is_optional_plural = @next.gap == "(" and @next.word == "s"  // As in "cat(s)".
   signs_before.any(sign => @previous.gap.ends_with(sign))
     or (signs_after.any(sign => @next.gap.starts_with(sign)) and not is_optional_plural)

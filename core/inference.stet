@@ -56,7 +56,7 @@ pub fn infer(
   proved require found.is_in(document.layout.text), found.word_count == from.words.size
 
   sample = Sample.new(document.layout.text, found)
-  context = Context.new(document.layout.text, found, document.convention)
+  context = Context.new(document.layout, found, document.convention)
   whole = document.layout.text[found.start..found.end]
   is_name = spellings.any(spelling => sample.is_lone_name(spelling, context))
   var capitals = Capitals.read(sample.parts, sample.gaps, from)
@@ -69,7 +69,7 @@ pub fn infer(
   } else if is_spaced_prose and is_given_with_spaces and to.has_only_humps() {
     :as_given  // The spaces of "SQL Server" are no reason to split "MySQL".
   } else {
-    sample.join(whole, from, to)
+    sample.join(whole, from, to, context)
   }
 
   shown = inside else context.join()
@@ -86,7 +86,9 @@ pub fn infer(
 
   // In code, the hyphen of "end-count" may be a minus too, and a line break may end a statement.
   is_code = document.convention.is_code()
-  is_join_guessed = shown is none or (is_code and inside is none and join.is_hyphen())
+  is_settled = is_code and context.part is some(:code)
+  is_join_guessed =
+    (shown is none and not is_settled) or (is_code and inside is none and join.is_hyphen())
   may_span_statements = is_code and found.wraps_outside_comment(document.layout.text)
   Inferred { style, is_guess: (is_join_guessed and to.words.size > 1) or may_span_statements }
 }
@@ -138,7 +140,7 @@ fn Sample.is_lone_name(self, from: Phrase, context: Context) -> Bool {
 }
 
 // Returns none if the occurrence doesn't show how words are joined, as a single word doesn't.
-fn Sample.join(self, whole: Str, from: Phrase, to: Phrase) -> Join? {
+fn Sample.join(self, whole: Str, from: Phrase, to: Phrase, context: Context) -> Join? {
   proved require @gaps.size <= from.gaps.size
 
   if @has_spaces() {
@@ -151,7 +153,8 @@ fn Sample.join(self, whole: Str, from: Phrase, to: Phrase) -> Join? {
 
   // No one separator would turn "cart.line_item" into "cart.order_entry".
   is_mixed = @gaps == from.gaps and @gaps.any(gap => gap != @gaps[0])
-  if is_mixed and not to.has_spaces() and not to.has_only_humps() { return :as_given }
+  would_split = to.has_spaces() or (context.part is some(:code) and not to.is_one_name())
+  if is_mixed and not would_split and not to.has_only_humps() { return :as_given }
 
   // When "e-mail" becomes "text message", neither "e-mail" nor "email" shows a style.
   is_prose = from.has_spaces() or to.has_spaces()

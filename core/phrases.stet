@@ -83,6 +83,11 @@ pub fn Phrase.has_spaces(self) -> Bool { @gaps.any(gap => gap.has(' ')) }
 
 pub fn Phrase.has_underscores(self) -> Bool { @gaps.any(gap => gap.has('_')) }
 
+// Whether code could have it as it was given, with no white space or hyphen to part it.
+pub fn Phrase.is_one_name(self) -> Bool {
+  @gaps.all(gap => gap.chars.all(c => c is '_' | '.' | '/'))
+}
+
 // Whether it has humps and no separator.
 pub fn Phrase.has_only_humps(self) -> Bool { @gaps.has("") and @gaps.all(gap => gap.is_empty()) }
 

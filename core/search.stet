@@ -47,8 +47,14 @@ type Spelling { key: Text, breaks: List<Break>, phrase: Size }
     every j in 0..i { @breaks[j].offset <= @breaks[i].offset }
   }
 
-// A phrase has `gap` after the first `offset` bytes of its key.
-type Break { offset: Size, gap: Text }
+// A phrase has `gap` after the first `offset` bytes of its key. `signs` has what was there in each
+// way that the term was given.
+type Break { offset: Size, gap: Text, signs: Text }
+
+// In code, only underscores and a term's own dots and slashes keep its words in one name.
+fn Break.parts_names(self, gap: Str) -> Bool {
+  gap.chars.any(c => c != '_' and not (c is '.' | '/' and @signs.chars.any(sign => sign == c)))
+}
 
 // A text has an edge, and perhaps separators, after the first `offset` bytes of a key.
 type Joint { offset: Size, gap: Span }
@@ -84,15 +90,17 @@ pub spec fn Occurrence.is_of(self, all: [Phrase]) -> Bool {
   @phrase < all.size and @word_count == all[@phrase].words.size
 }
 
-pub fn Index.new(all: [Phrase]) -> Index {
+// `given` has, for each phrase, all the ways that it was given.
+pub fn Index.new(all: [Phrase], given: [List<Phrase>]) -> Index {
+  proved require given.size == all.size
   claim result.phrases == all
 
-  exact = List.filled_by(all.size, at => spelling_of(all[at], at, words.key_of))
+  exact = List.filled_by(all.size, at => spelling_of(all[at], given[at], at, words.key_of))
 
   // An identifier leaves out the apostrophe of "driver's license". But "well" isn't "we'll".
   var spellings = exact
   for at, phrase in all {
-    bare = spelling_of(phrase, at, word => words.key_of(word).replace("'", ""))
+    bare = spelling_of(phrase, given[at], at, word => words.key_of(word).replace("'", ""))
     if phrase.words.size > 1 and bare.key != exact[at].key { spellings.push(bare) }
   }
 
@@ -100,13 +108,19 @@ pub fn Index.new(all: [Phrase]) -> Index {
   Index { spellings, phrases: proof_only(all) }
 }
 
-fn spelling_of(phrase: Phrase, position: Size, key_of: fn(Str) -> Text) -> Spelling {
+fn spelling_of(
+  phrase: Phrase,
+  given: [Phrase],
+  position: Size,
+  key_of: fn(Str) -> Text,
+) -> Spelling {
   claim result.phrase == position and result.breaks.size == phrase.gaps.size
   claim if phrase.words.size == 1 { result.key == key_of(phrase.words[0]) }
 
   var key = key_of(phrase.words[0]), breaks = List<Break>()
   for at, gap in phrase.gaps {
-    breaks.push(Break { offset: key.size, gap })
+    signs = given.filter_map(each => each.gaps.get(at)).join("")
+    breaks.push(Break { offset: key.size, gap, signs })
     key.add(key_of(phrase.words[at + 1]))
   }
 
@@ -259,7 +273,7 @@ fn Spelling.fit(self, layout: Layout, span: Span, joints: [Joint]) -> Occurrence
     at = @breaks.partition_point(each => each.offset < joint.offset)
     if @breaks.get(at) is some(own) and own.offset == joint.offset {
       is_allowed = gap == own.gap or can_join(gap) or wraps_at_margin(layout, passage, joint.gap)
-      if not is_allowed { return none }
+      if not is_allowed or (passage?.part is some(:code) and own.parts_names(gap)) { return none }
       if gap != own.gap { is_as_given = false }
       gaps.push(joint.gap)
     } else if not gap.is_empty() {

@@ -1,5 +1,6 @@
 fn index_of(terms: [Str]) -> Index {
-  Index.new(terms.map(term => phrases.parse(term) else panic("a test's terms are valid")))
+  all = terms.map(term => phrases.parse(term) else panic("a test's terms are valid"))
+  Index.new(all, all.map(phrase => List.filled(1, phrase)))
 }
 
 fn found(terms: [Str], text: Str) -> List<Text> {
