@@ -5,7 +5,7 @@ import unicode
 import ./casing { Case }
 import ./conventions { Convention }
 import ./layout { Layout }
-import ./outline { Part }
+import ./outline { Part, Passage }
 import ./phrases
 import ./search { Occurrence }
 import ./style { Join }
@@ -53,21 +53,35 @@ pub fn Context.new(layout: Layout, found: Occurrence, convention: Convention) ->
   passage = layout.passage_of(found.start, found.end)
   next = neighbor_after(text[found.end..(passage?.end else text.size)])
   is_word_in_code = convention.is_code() and found.gaps.is_empty()
-  Context {
+  var context = Context {
     part: passage?.part,
     previous: neighbor_before(text[(passage?.start else 0)..found.start]),
     next,
     has_hump_before: phrases.is_hump(text, found.start),
     has_hump_after: phrases.is_hump(text, found.end),
     has_minus_after: is_word_in_code and next.gap == "-" and words.first_kind(next.word) is :digit,
-    setting: if passage?.part is some(:code) {
-      :code
-    } else if convention is :prose {
-      :prose
-    } else {
-      :unknown
-    },
+    setting: if convention is :prose { :prose } else { :unknown },
   }
+
+  if passage is some(around) {
+    context.setting = context.setting_in(around, text[found.start..found.end])
+  }
+
+  context
+}
+
+// A comment or a string is prose, except where it names something in the code.
+fn Context.setting_in(self, passage: Passage, occurrence: Str) -> Setting {
+  if passage.part is :code { return :code }
+  if occurrence.chars.any(c => c.is_space()) { return :prose }
+  if passage.is_key or @has_signs_of_code() or @names_parameter() { :code } else { :prose }
+}
+
+fn Context.names_parameter(self) -> Bool {
+  follows_tag = @previous.word == "param"
+    and @previous.gap == " "
+    and words.last_char(@previous.beyond) is some(':' | '@')
+  follows_tag or @previous.gap.ends_with("\{") or @previous.gap.ends_with("%(")
 }
 
 // Returns how the longer name that the occurrence is part of joins its words, if there is one.

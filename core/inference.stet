@@ -84,16 +84,24 @@ pub fn infer(
     style.set_off(follows_capital: context.runs_on_from_capital())
   }
 
-  // In code, the hyphen of "end-count" may be a minus too, and a line break may end a statement.
+  // With a convention for code, the hyphen of "end-count" may be a minus too.
   is_code = document.convention.is_code()
   is_settled = is_code and context.part is some(:code)
   is_join_guessed =
     (shown is none and not is_settled) or (is_code and inside is none and join.is_hyphen())
-  may_span_statements = is_code and found.wraps_outside_comment(document.layout.text)
-  Inferred { style, is_guess: (is_join_guessed and to.words.size > 1) or may_span_statements }
+
+  // A line break may end a statement, or be part of a string's value.
+  is_wrap_guessed = match context.part {
+    none => is_code and found.wraps_outside_comment(document.layout.text)
+    some(:string) => whole.chars.any(search.is_line_break)
+    some(:code | :comment) => false
+  }
+
+  Inferred { style, is_guess: (is_join_guessed and to.words.size > 1) or is_wrap_guessed }
 }
 
 fn Document.lone_join(self, word: Str, context: Context, capitals: Capitals, to: Phrase) -> Join {
+  if context.is_in_prose() { return :as_given }
   case = capitals.literal
 
   // The capitals of "enable2FA" or "S3URL" don't make it a constant, as they do "ENABLE2FA".
@@ -125,7 +133,7 @@ fn Sample.is_in_sentence(self, context: Context, convention: Convention) -> Bool
   if context.touches_letter() { return false }
   if @has_spaces() { return true }
   is_name = context.join() is not none or @gaps.any(gap => gap.has('_'))
-  not (is_name or convention.is_code() or context.is_code())
+  not is_name and (context.is_in_prose() or not (convention.is_code() or context.is_code()))
 }
 
 // In prose, a name such as "GitHub" or "Node.js" is one word, if it's spelled as it was given.
