@@ -82,21 +82,23 @@ Problem is Shown {
   }
 }
 
-// Applies all the renamings to the text at once.
+// Applies all the renamings to the text at once. Only a text with a syntax has parts to leave
+// alone.
 pub fn all(
   text: Str,
   renamings: [Renaming],
   convention: Convention = :inferred,
   syntax: Syntax? = none,
+  leave_alone: [Part] = [],
 ) -> Renamed fails Problem {
   claim if succeeds { is_faithful(result, text) }
 
   // So all that's claimed of `apply` holds here too.
   claim if succeeds {
-    result == Renamer.new(renamings).apply(text, convention, syntax)
+    result == Renamer.new(renamings).apply(text, convention, syntax, leave_alone)
   }
 
-  Renamer.new(renamings).apply(text, convention, syntax)
+  Renamer.new(renamings).apply(text, convention, syntax, leave_alone)
 }
 
 // One number of one renaming.
@@ -214,21 +216,24 @@ pub fn Renamer.apply(
   text: Str,
   convention: Convention = :inferred,
   syntax: Syntax? = none,
+  leave_alone: [Part] = [],
 ) -> Renamed {
   spec source = Document.new(text, convention, syntax)
   spec found = @index.find_all(source.layout)
   spec chosen = overlaps.winners(found, text.size)
+  spec in_every_part = @changes_to(source, chosen)
 
   claim is_faithful(result, text)
 
   // These lead from the text to its occurrences, to their winners, and to the changes.
   claim @index.finds_words(found, source.layout)
     and overlaps.are_winners(chosen, found)
-    and @renames_exactly(chosen, result.changes, source)
+    and @renames_exactly(chosen, in_every_part, source)
+  claim result.changes == outside(leave_alone, in_every_part)
 
   document = Document.new(text, convention, syntax)
   winners = overlaps.winners(@index.find_all(document.layout), text.size)
-  changes = @changes_to(document, winners)
+  changes = outside(leave_alone, @changes_to(document, winners))
   Renamed { text: splice(text, changes), changes }
 }
 
@@ -288,6 +293,11 @@ fn Rule.rewrite(self, found: Occurrence, document: Document) -> (Text, Bool) {
 
   inferred = inference.infer(document, found, @from, @spellings, @to, @has_own_s)
   (inferred.style.write(@to), inferred.is_guess or not @is_number_known)
+}
+
+fn outside(parts: [Part], take changes: List<Change>) -> List<Change> {
+  changes.retain(change => not (change.part is some(part) and parts.has(part)))
+  changes
 }
 
 fn splice(text: Str, changes: [Change]) -> Text {
