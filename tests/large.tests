@@ -38,3 +38,17 @@ test "many wrapped occurrences in code, whatever ends their lines" {
   text = "# line{line_break}item ".repeat(20_000)
   expect renamed(text, [("line item", "row")], :snake_case) == "# row ".repeat(20_000)
 }
+
+test "many comments and strings, side by side or one inside another" {
+  (piece, syntax) = each(
+    ("# a cat\n", rename.Syntax.hash),
+    ("'cat'", :hash),
+    ("f'cat\{", :hash),
+    ("/*cat*/", :slash),
+    ("/* cat */\n", :slash),
+    ("`cat$\{", :slash),
+  )
+
+  text = piece.repeat(20_000)
+  expect renamed(text, [("cat", "dog")], syntax: syntax) == text.replace("cat", "dog")
+}
