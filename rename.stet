@@ -229,11 +229,27 @@ pub fn Renamer.apply(
   claim @index.finds_words(found, source.layout)
     and overlaps.are_winners(chosen, found)
     and @renames_exactly(chosen, in_every_part, source)
-  claim result.changes == outside(leave_alone, in_every_part)
+
+  // Leaving a part alone drops its changes, and does nothing to any other.
+  claim result.changes == in_every_part.filter(change => not change.is_in(leave_alone))
+  claim every change in result.changes {
+    every part in leave_alone { change.part != some(part) }
+  }
+
+  // With a syntax, each change lies within one passage, and says which part that is.
+  claim every change in result.changes {
+    match source.layout.passage_of(change.start, change.end) {
+      some(passage) => change.part == some(passage.part) and passage.holds(change.start, change.end)
+      none => change.part is none
+    }
+  }
+
+  claim every change in result.changes { (change.part is none) == (syntax is none) }
 
   document = Document.new(text, convention, syntax)
   winners = overlaps.winners(@index.find_all(document.layout), text.size)
   changes = outside(leave_alone, @changes_to(document, winners))
+  prove every change in changes { document.layout.is_unbroken(change.start, change.end) }
   Renamed { text: splice(text, changes), changes }
 }
 
@@ -296,9 +312,16 @@ fn Rule.rewrite(self, found: Occurrence, document: Document) -> (Text, Bool) {
 }
 
 fn outside(parts: [Part], take changes: List<Change>) -> List<Change> {
-  changes.retain(change => not (change.part is some(part) and parts.has(part)))
+  proved require are_in_order(changes), every change in changes { change.start < change.end }
+  claim result == (old changes).filter(change => not change.is_in(parts))
+  claim are_in_order(result)
+
+  proof earlier_changes_end_first(changes)
+  changes.retain(change => not change.is_in(parts))
   changes
 }
+
+fn Change.is_in(self, parts: [Part]) -> Bool { @part is some(part) and parts.has(part) }
 
 fn splice(text: Str, changes: [Change]) -> Text {
   proved require are_in_order(changes),
@@ -417,6 +440,7 @@ spec fn Renamer.renames_exactly(
 spec fn Rule.makes(self, change: Change, found: Occurrence, document: Document) -> Bool {
   (change.start, change.end) == (found.start, found.end)
     and (change.renaming, change.number) == (@renaming, @number)
+    and change.part == document.layout.passage_of(found.start, found.end)?.part
     and @from != @to
     and change.after != change.before
     and @rewrite(found, document) == (change.after, change.is_guess)
@@ -429,6 +453,15 @@ spec fn Rule.keeps(self, found: Occurrence, document: Document) -> Bool {
 
 spec fn are_in_order(changes: [Change]) -> Bool {
   every at in 1..changes.size { changes[at - 1].end <= changes[at].start }
+}
+
+proof fn earlier_changes_end_first(changes: [Change]) {
+  require are_in_order(changes), every change in changes { change.start < change.end }
+  claim every i in 0..changes.size {
+    every j in 0..i { changes[j].end <= changes[i].start }
+  }
+
+  if changes.size > 0 { earlier_changes_end_first(changes[..changes.size - 1]) }
 }
 
 spec fn replaces_whole_words(change: Change, original: [u8]) -> Bool {

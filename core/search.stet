@@ -5,6 +5,7 @@
 
 import unicode
 
+import ./blanking
 import ./layout { Layout }
 import ./outline { Passage }
 import ./phrases { Phrase }
@@ -130,6 +131,7 @@ fn spelling_of(
 pub fn Index.find_all(self, layout: Layout) -> List<Occurrence> {
   claim every each in result { wholeness.is_whole(layout.text, each.start, each.end) }
   claim every each in result { each.is_in(layout.text) and each.is_of(@phrases) }
+  claim every each in result { layout.is_unbroken(each.start, each.end) }
 
   claim @finds_words(result, layout)
 
@@ -142,6 +144,11 @@ pub fn Index.find_all(self, layout: Layout) -> List<Occurrence> {
 
     found.append(@find_at(layout, start))
     start = words.piece_end(text, start)
+  }
+
+  prove every each in found { wholeness.is_whole(layout.text, each.start, each.end) } by {
+    blanking.keeps_insides(text, layout.text, each.start)
+    blanking.keeps_insides(text, layout.text, each.end)
   }
 
   found
@@ -175,6 +182,7 @@ spec fn Index.finds_word(self, found: [Occurrence], layout: Layout, start: Size)
 fn Index.find_at(self, layout: Layout, start: Size) -> List<Occurrence> {
   proved require layout.bare.is_boundary(start)
   claim @finds_word(result, layout, start)
+  claim every each in result { layout.is_unbroken(each.start, each.end) }
   claim every each in result { each.is_in(layout.bare) and each.is_of(@phrases) }
   claim every each in result {
     each.start == start and not wholeness.is_inside_word(layout.bare, each.end)
@@ -307,6 +315,11 @@ pub fn can_join(gap: Str) -> Bool {
 
 // Whether a line is wrapped at this gap, with a margin that's still there in the bare text.
 fn wraps_at_margin(layout: Layout, passage: Passage?, span: Span) -> Bool {
+  proved require span.is_in(layout.bare)
+  proved require if passage is some(around) {
+    around.start <= span.start and around.is_in(layout.text) and around.is_in(layout.bare)
+  }
+
   gap = words.visible(layout.bare[span.start..span.end])
   inside = passage else return wraps_comment(layout.bare[..span.start], gap)
   if inside.part is :comment and (gap.has('*') or gap.has('/')) {
