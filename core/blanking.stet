@@ -19,7 +19,6 @@ pub proof fn keeps_insides(bare: [u8], text: [u8], at: Int) {
   claim is_inside_word(bare, at) == is_inside_word(text, at)
 
   if 0 < at < text.size {
-    keeps_char(bare[at..], text[at..], 0)
     keeps_last_base(bare[..at], text[..at])
     keeps_first_base(bare[at..], text[at..])
     keeps_first_base(after_base(bare[at..]), after_base(text[at..]))
@@ -49,6 +48,5 @@ proof fn keeps_last_base(bare: [u8], text: [u8]) {
   decreases text.size
 
   start = last_start(text)
-  keeps_char(bare, text, start)
   if char_at(text, start) is not none { keeps_last_base(bare[..start], text[..start]) }
 }

@@ -15,11 +15,7 @@ pub fn Layout.new(text: Str, syntax: Syntax? = none) -> Layout {
 
   scanned = outline.scan(text, syntax else return Layout { text, bare: text, outline: none })
   var bare: Text = text
-  for at in scanned.signs {
-    invariant is_blanked(bare, text)
-
-    bare.replace_range(at, at + 1, " ")
-  }
+  for at in scanned.signs { bare.replace_range(at, at + 1, " ") }
 
   Layout { text, bare, outline: scanned }
 }

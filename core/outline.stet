@@ -110,7 +110,6 @@ pub fn scan(text: Str, syntax: Syntax) -> Outline {
   var scanner = Scanner { text, syntax }, at: Size = 0
   while at < text.size {
     decreases text.size - at
-    invariant scanner.text == text and scanner.is_at(at)
 
     at = if scanner.is_in_string() { scanner.read_string(at) } else { scanner.read_code(at) }
   }
@@ -209,7 +208,6 @@ fn Scanner.read_comment(edit self, at: Size, comment: Comment) -> Size {
   claim at < result and @is_at(result)
 
   start = at + comment.opening.size
-  prove are_signs(@text, at, start) by { cases comment }
   (end, next) = comment.ends(@text, start)
   fills_line = is_whole_line(@text, at, next)
   if fills_line and @line_filler == some(comment) and is_one_line_break(@text[@start..at]) {

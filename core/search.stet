@@ -146,6 +146,7 @@ pub fn Index.find_all(self, layout: Layout) -> List<Occurrence> {
     start = words.piece_end(text, start)
   }
 
+  // Both ends are whole in the bare text, so they are in the original.
   prove every each in found { wholeness.is_whole(layout.text, each.start, each.end) } by {
     blanking.keeps_insides(text, layout.text, each.start)
     blanking.keeps_insides(text, layout.text, each.end)
