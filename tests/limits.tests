@@ -99,3 +99,24 @@ test "the letter of an escape is part of the next word" {
   expect renamed(text, [("cat", "dog"), ("able", "fit")]) == text
   expect renamed(text, [("table", "chart")]) == `"\ncat" C:\chart`
 }
+
+test "with a syntax, a quote in a regular expression or a format opens a string" {
+  pairs = [("cat", "guinea pig")]
+  expect renamed(`/"/.test(a, cat)`, pairs, :camel_case, :slash) == `/"/.test(a, guinea pig)`
+  expect renamed("f\"\{n:'>9}\"\n# a cat", pairs, :snake_case, :hash).ends_with("# a guinea_pig")
+}
+
+test "a new term's quote isn't escaped in a string" {
+  expect renamed("'One line item'", [("line item", "buyer's row")], syntax: :hash)
+    == "'One buyer's row'"
+}
+
+test "a string's prefix is a name in code" {
+  expect renamed("f'a'", [("f", "file")], syntax: :hash) == "file'a'"
+}
+
+test "a string of one word is a key, and a name with no sign beside it is prose" {
+  text = `"Cat", "SELECT cat FROM log" // @param {string} cat`
+  expect renamed(text, [("cat", "guinea pig")], :camel_case, :slash)
+    == `"GuineaPig", "SELECT guinea pig FROM log" // @param {string} guinea pig`
+}
