@@ -1,8 +1,8 @@
 # Notes
 
 ## Open questions
-- Should a new term's quote be escaped in a string that it would close, or the change be a guess? It's neither, so renaming "line item" to "buyer's row" gives `'One buyer's row'`, which no longer parses.
-- Does a string opened by one quote end with its line even while code is open in it? It doesn't: the code runs to its matching brace, as in Python 3.12, or else to the text's end.
+- Should a quote be escaped in a raw string, where the backslash stays in the value? It is, as in any string, so `r'One line item'` becomes `r'One buyer\'s row'`.
+- Is an "a" or "an" still an article if it ends an occurrence of a term that's renamed to itself? It isn't, so renaming "plan a" to itself protects the "a" of "plan a message".
 
 ## Rules that must always hold
 1. Nothing in my text changes except what the preview shows, and all that it shows is done.
@@ -10,13 +10,15 @@
 3. All renamings happen at once: two terms can be swapped, and a replacement is never replaced again.
 4. Where terms overlap, the one with more words wins.
 5. No occurrence is left behind, unless it lost to one that overlaps it.
-6. The new term has the capitals, separators and number of the occurrence that it replaces, apart from the capitals, humps, hyphens, dots and slashes that it keeps as I gave them, and the small letters after such a dot.
+6. The new term has the capitals, separators and number of the occurrence that it replaces, apart from the capitals, humps, hyphens, dots and slashes that it keeps as I gave them, the small letters after such a dot, and the backslash before a quote in a string.
 7. A term that I gave with a small one-letter first word keeps the capital that the text gives it, as any other term does.
 8. With the prose convention and no syntax, a new term that I gave with humps and no separator never loses a capital or gains a separator where it replaces a lone word.
 9. With a code convention, a change that joins two lines outside a comment is always marked as a guess.
 10. With the prose convention and no syntax, where an old term with no underscore stands in a sentence exactly as I gave it, the new term loses no capital and no hyphen that I gave it.
 11. With a syntax, every change lies wholly within code, one comment or one string, and none in code adds or removes a space or a line break.
 12. A part that I leave alone stays byte for byte as it was, and the other parts get exactly the changes that they otherwise would.
+13. An article only changes right before an occurrence that's changed, and only to the one that I gave.
+14. Where I give no article, none is changed. Giving one makes no difference to any other change.
 
 ## Other rules
 Finding
@@ -36,11 +38,11 @@ Finding
 
 Writing
 - Invisible characters, such as a byte order mark or an emoji's variation selector, have no part in an occurrence's style.
-- Only the term is rewritten, and not an "a", "an" or apostrophe beside it.
+- An apostrophe beside a term isn't rewritten.
 - An old term whose plural is its singular is taken as singular, and marked as a guess if the new forms differ. Its new plural is never written, so it can't cause a conflict.
 - A final "s" that a plural adds to a singular's own may be small, as in "OSs". If two renamings share both plurals, and either new singular has the final "s", it's never small.
 - If an old term is given in several spellings, any of them is enough for the rules that keep a new term's hyphens, dots, slashes, humps and capitals as given.
-- Two new terms conflict if they differ at all, even as "dog" and "Dog" do.
+- Two new terms conflict if they differ at all, even as "dog" and "Dog" do, or if only one has an article.
 - A replacement that equals what was there isn't listed as a change.
 - Where an occurrence joins its words in several ways, its first separator joins all the new ones, so "lineItem_price" becomes "cart_row_cost". But one that's joined just as its term was given gets a new term with separators as that was given.
 - A lone word in code follows the convention that more of the text's names use. In a tie it's snake case, unless the new term was given with humps.
@@ -57,10 +59,20 @@ Writing
 - A line break inside an occurrence is kept in place of a space of the new term as it's written, and goes if there's none. So "cart_row" and "e-mail_id" keep it, and "row", "e-mail" and "Node.js" don't.
 - A word after a dot may still gain a capital if a space comes between, as in "St. Louis", or if the dot is the occurrence's, so "Line.Item" becomes "Node.Js". An occurrence with an underscore counts as code here.
 
+Articles
+- An old term's article is ignored.
+- An "a" or "an" that's part of an occurrence goes with that occurrence, and is no article.
+- Invisible characters around an article are ignored, and those inside it go with it. "aN" and an "a" with an accent aren't articles.
+- A name with humps isn't in all capitals, so "A MESSAGEQueue" begins with "An".
+- "A" begins a sentence wherever a term would: with no word before it, after `.`, `!` or `?`, or at the start of a line that isn't only wrapped.
+
 With a syntax
 - A carriage return ends a line, as a line feed does.
 - A quote that opens or closes a string is no apostrophe, so `f's3_key'` holds "S3". The name before it, such as `f`, is code.
 - The signs that open and close a comment, a string or its code are never part of a term, so the comment `#todo` holds no "#todo".
+- Those signs count as white space before an article, so `#a message` has one on any line of a comment.
+- Code that's open in a string runs to its matching brace, even past the line's end in a string that one quote opened.
+- In a string, a new term's quote gets a backslash if it's the kind that opened the string, whether one or three did. An occurrence that's already the new term isn't changed just to add one.
 - A comment fills a line if only white space and invisible characters are beside it. A run of `/* … */` lines is one comment too, but a `//` line isn't joined to one, since a change across them could drop the `*/`.
 - In code, a hyphen parts two names even if I gave the term with it, and a new term's hyphens are never written. A dot or a slash only joins the two words that I gave it between, in any spelling of the term.
 - "The text's names" are those of the whole text, with its comments, its strings and any part that's left alone.
