@@ -308,7 +308,12 @@ fn Rule.rewrite(self, found: Occurrence, document: Document) -> (Text, Bool) {
   proved require found.is_in(document.layout.text), found.word_count == @from.words.size
 
   inferred = inference.infer(document, found, @from, @spellings, @to, @has_own_s)
-  (inferred.style.write(@to), inferred.is_guess or not @is_number_known)
+  written = inferred.style.write(@to)
+
+  // What's already there is safe as it stands, as the quote of '''buyer's row''' is.
+  is_there = written == document.layout.text[found.start..found.end]
+  after = if is_there { written } else { document.layout.escape(written, found.start, found.end) }
+  (after, inferred.is_guess or not @is_number_known)
 }
 
 fn outside(parts: [Part], take changes: List<Change>) -> List<Change> {

@@ -38,3 +38,11 @@ pub fn Layout.is_unbroken(self, start: Size, end: Size) -> Bool {
 
   @outline is none or @passage_of(start, end) is not none
 }
+
+// Returns what to write in place of these bytes, so that it doesn't close a string that holds them.
+pub fn Layout.escape(self, written: Str, start: Size, end: Size) -> Text {
+  passage = @passage_of(start, end) else return written
+  if passage.part is not :string { return written }
+  quote = @text[passage.opening..].first_chars(1)
+  written.replace(quote, "\\{quote}")
+}

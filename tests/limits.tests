@@ -106,9 +106,11 @@ test "with a syntax, a quote in a regular expression or a format opens a string"
   expect renamed("f\"\{n:'>9}\"\n# a cat", pairs, :snake_case, :hash).ends_with("# a guinea_pig")
 }
 
-test "a new term's quote isn't escaped in a string" {
-  expect renamed("'One line item'", [("line item", "buyer's row")], syntax: :hash)
-    == "'One buyer's row'"
+test "a new term's quote is escaped even in a raw string, and its other signs never are" {
+  expect renamed("r'One line item'", [("line item", "buyer's row")], syntax: :hash)
+    == `r'One buyer\'s row'`
+  expect renamed("f'One line item'", [("line item", `{a\b} row`)], syntax: :hash)
+    == `f'One {a\b} row'`
 }
 
 test "a string's prefix is a name in code" {
