@@ -5,6 +5,7 @@ pub module
 must not panic
 must terminate
 
+import ./core/articles
 import ./core/conventions
 import ./core/excerpts { Position }
 import ./core/inference { Document }
@@ -14,10 +15,16 @@ import ./core/phrases { Phrase }
 import ./core/search { Index, Occurrence }
 import ./core/wholeness
 
-// If a term has no plural of its own, give the singular twice.
-pub data Term { singular: Text, plural: Text }
+// If a term has no plural of its own, give the singular twice. Give a new term's article to have an
+// "a" or "an" before it agree. An old term's is ignored.
+pub data Term { singular: Text, plural: Text, article: Article? = none }
 
-pub fn Term.new(singular: Str, plural: Str) -> Term { Term { singular, plural } }
+pub fn Term.new(singular: Str, plural: Str, article: Article? = none) -> Term {
+  Term { singular, plural, article }
+}
+
+// It's `a` or `an`.
+pub type Article = articles.Article
 
 pub data Renaming { from: Term, to: Term }
 
@@ -106,6 +113,7 @@ type Rule {
   from: Phrase,
   spellings: List<Phrase>,  // Each way that `from` was given, since a term may be repeated.
   to: Phrase,
+  article: Article?,
   renaming: Size,
   number: Number,
   is_number_known: Bool,
@@ -144,11 +152,14 @@ pub fn Renamer.new(renamings: [Renaming]) -> Renamer fails Problem {
       rule = renaming.rule(position, number)
       spec rules_before = by_words.values()
       edit earlier = by_words.get_or_insert(rule.from.key(), rule)
-      if earlier.to != rule.to { fail :conflict(renaming.from.form(number)) }
+      if earlier.to != rule.to or earlier.article != rule.article {
+        fail :conflict(renaming.from.form(number))
+      }
+
       earlier.merge(rule)
       prove rules_before.size <= by_words.values().size
       prove every i, kept in rules_before {
-        by_words.values()[i].from == kept.from and by_words.values()[i].to == kept.to
+        by_words.values()[i].from == kept.from and by_words.values()[i].writes_same(kept)
       }
 
       proof kept_rules_still_serve(rules_before, by_words.values(), renamings[..position])
@@ -183,6 +194,7 @@ fn Renaming.rule(self, position: Size, number: Number) -> Rule fails Problem {
     from: from_singular,
     spellings: [from],
     to: to_singular,
+    article: @to.article,
     renaming: position,
     number: :singular,
     is_number_known: true,
@@ -381,14 +393,19 @@ spec fn Rule.serves(self, renaming: Renaming, number: Number) -> Bool {
   not renaming.is_invalid(number)
     and renaming.from.key(number) == some(@from.key())
     and renaming.new_term(number) == some(@to)
+    and renaming.to.article == @article
 }
 
-// One of its terms is invalid, or a renaming gives its old term another new one.
+spec fn Rule.writes_same(self, other: Rule) -> Bool {
+  @to == other.to and @article == other.article
+}
+
+// One of its terms is invalid, or a renaming gives its old term another new one or another article.
 spec fn Renaming.has_problem(self, number: Number, renamings: [Renaming]) -> Bool {
   @is_invalid(number) or any other in renamings {
     any other_number: Number {
       other.from.key(other_number) == @from.key(number)
-        and other.new_term(other_number) != @new_term(number)
+        and (other.new_term(other_number) != @new_term(number) or other.to.article != @to.article)
     }
   }
 }
@@ -399,7 +416,7 @@ spec fn Renaming.is_invalid(self, number: Number) -> Bool {
 
 proof fn kept_rules_still_serve(before: [Rule], after: [Rule], renamings: [Renaming]) {
   require serve_all(before, renamings), before.size <= after.size
-  require every at, rule in before { after[at].from == rule.from and after[at].to == rule.to }
+  require every at, rule in before { after[at].from == rule.from and after[at].writes_same(rule) }
 
   claim serve_all(after, renamings)
 }
@@ -407,7 +424,7 @@ proof fn kept_rules_still_serve(before: [Rule], after: [Rule], renamings: [Renam
 proof fn served_renamings_agree(rules: [Rule], renamings: [Renaming]) {
   require serve_all(rules, renamings)
   require every a in rules {
-    every b in rules { a.from.key() != b.from.key() or a.to == b.to }
+    every b in rules { a.from.key() != b.from.key() or a.writes_same(b) }
   }
 
   claim every renaming in renamings {

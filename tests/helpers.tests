@@ -1,6 +1,6 @@
 import random
 
-import rename { Convention, Part, Renaming, Syntax, Term }
+import rename { Article, Convention, Part, Renaming, Syntax, Term }
 
 // A term is "singular|plural", or just a singular whose plural adds an s.
 pub fn term(forms: Str) -> Term {
@@ -8,7 +8,9 @@ pub fn term(forms: Str) -> Term {
   Term { singular, plural: plural else "{singular}s" }
 }
 
-pub fn renaming(from: Str, to: Str) -> Renaming { Renaming { from: term(from), to: term(to) } }
+pub fn renaming(from: Str, to: Str, article: Article? = none) -> Renaming {
+  Renaming { from: term(from), to: Term { ..term(to), article } }
+}
 
 pub fn renamed(
   text: Str,
