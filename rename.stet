@@ -5,7 +5,7 @@ pub module
 must not panic
 must terminate
 
-import ./core/articles
+import ./core/articles { Correction }
 import ./core/conventions
 import ./core/excerpts { Position }
 import ./core/inference { Document }
@@ -295,24 +295,58 @@ fn Renamer.changes_to(self, document: Document, winners: [Occurrence]) -> List<C
     if rule.from == rule.to { continue }
     (after, is_guess) = rule.rewrite(found, document)
     if after == before { continue }
+
+    // An "a" that's part of the last occurrence goes with that one.
+    if rule.correct_article(found, document) is some(article)
+        and (at == 0 or winners[at - 1].end <= article.span.start) {
+      position.advance(text, article.span.start)
+      changes.push(
+        rule.change(document, position, article.span.end, article.after, is_guess: false)
+      )
+    }
+
     position.advance(text, found.start)
-    changes.push(Change {
-      start: found.start,
-      end: found.end,
-      line: position.line,
-      column: position.column,
-      before,
-      after,
-      leading: excerpts.leading(text[..found.start]),
-      trailing: excerpts.trailing(text[found.end..]),
-      renaming: rule.renaming,
-      number: rule.number,
-      is_guess,
-      part: document.layout.passage_of(found.start, found.end)?.part,
-    })
+    changes.push(rule.change(document, position, found.end, after, is_guess))
   }
 
   changes
+}
+
+// Describes the change of the bytes from `position` to `end`.
+fn Rule.change(
+  self,
+  document: Document,
+  position: Position,
+  end: Size,
+  after: Str,
+  is_guess: Bool,
+) -> Change {
+  proved require position.is_in(document.layout.text),
+    position.offset <= end,
+    document.layout.text.is_boundary(end)
+
+  text = document.layout.text
+  start = position.offset
+  Change {
+    start,
+    end,
+    line: position.line,
+    column: position.column,
+    before: text[start..end],
+    after,
+    leading: excerpts.leading(text[..start]),
+    trailing: excerpts.trailing(text[end..]),
+    renaming: @renaming,
+    number: @number,
+    is_guess,
+    part: document.layout.passage_of(start, end)?.part,
+  }
+}
+
+fn Rule.correct_article(self, found: Occurrence, document: Document) -> Correction? {
+  proved require found.is_in(document.layout.text)
+
+  articles.correct(try @article, document.layout, found, document.convention)
 }
 
 // Returns the new term in the occurrence's style, and whether that's a guess.

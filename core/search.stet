@@ -40,7 +40,9 @@ spec fn are_in(gaps: [Span], text: [u8], start: Int, end: Int) -> Bool {
   }
 }
 
-spec fn Span.is_in(self, text: [u8]) -> Bool { text.is_boundary(@start) and text.is_boundary(@end) }
+pub spec fn Span.is_in(self, text: [u8]) -> Bool {
+  text.is_boundary(@start) and text.is_boundary(@end)
+}
 
 // A phrase, as it's looked up. `key` is its words' keys, run together.
 type Spelling { key: Text, breaks: List<Break>, phrase: Size }
@@ -312,6 +314,17 @@ pub fn can_join(gap: Str) -> Bool {
     or gap.chars.all(is_blank)
     or (gap.char_count() == 1 and gap.chars.all(c => not c.is_space()))
     or unicode.trim_where(gap, c => is_blank(c) or c == '\t') is "\n" | "\r\n" | "\r"
+}
+
+// Whether this gap is only spaces or one line break, as may stand between two words of a term.
+pub fn is_spacing(layout: Layout, passage: Passage?, span: Span) -> Bool {
+  proved require span.is_in(layout.bare)
+  proved require if passage is some(around) {
+    around.start <= span.start and around.is_in(layout.text) and around.is_in(layout.bare)
+  }
+
+  gap = words.visible(layout.bare[span.start..span.end])
+  (can_join(gap) and gap.chars.any(c => c.is_space())) or wraps_at_margin(layout, passage, span)
 }
 
 // Whether a line is wrapped at this gap, with a margin that's still there in the bare text.

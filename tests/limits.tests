@@ -74,7 +74,7 @@ test "a one-word term is found across a hump" {
   expect renamed("isLand", [("island", "isle")]) == "isle"
 }
 
-test "only the term is rewritten, and not an article or an apostrophe beside it" {
+test "an apostrophe beside a term isn't rewritten, and nor is an article unless one was given" {
   expect renamed("a line item", [("line item", "order entry")]) == "a order entry"
   expect renamed("an owl", [("owl", "hawk")]) == "an hawk"
   expect renamed("the cats' food", [("cat", "mouse|mice")]) == "the mice' food"
