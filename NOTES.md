@@ -63,7 +63,7 @@ Articles
 - An old term's article is ignored.
 - An "a" or "an" that's part of an occurrence goes with that occurrence, and is no article.
 - Invisible characters around an article are ignored, and those inside it go with it. "aN" and an "a" with an accent aren't articles.
-- A name with humps isn't in all capitals, so "A MESSAGEQueue" begins with "An".
+- A style that joins words by humps isn't all capitals, so "A TASKQueue" becomes "An EVENTQueue".
 - "A" begins a sentence wherever a term would: with no word before it, after `.`, `!` or `?`, or at the start of a line that isn't only wrapped.
 
 With a syntax

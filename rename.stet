@@ -293,11 +293,11 @@ fn Renamer.changes_to(self, document: Document, winners: [Occurrence]) -> List<C
 
     // Renaming a term to itself protects it from shorter terms, in whatever way it's spelled.
     if rule.from == rule.to { continue }
-    (after, is_guess) = rule.rewrite(found, document)
-    if after == before { continue }
+    rewrite = rule.rewrite(found, document)
+    if rewrite.after == before { continue }
 
     // An "a" that's part of the last occurrence goes with that one.
-    if rule.correct_article(found, document) is some(article)
+    if rule.correct_article(found, document, rewrite.is_shouted) is some(article)
         and (at == 0 or winners[at - 1].end <= article.span.start) {
       position.advance(text, article.span.start)
       changes.push(
@@ -306,7 +306,7 @@ fn Renamer.changes_to(self, document: Document, winners: [Occurrence]) -> List<C
     }
 
     position.advance(text, found.start)
-    changes.push(rule.change(document, position, found.end, after, is_guess))
+    changes.push(rule.change(document, position, found.end, rewrite.after, rewrite.is_guess))
   }
 
   changes
@@ -343,14 +343,21 @@ fn Rule.change(
   }
 }
 
-fn Rule.correct_article(self, found: Occurrence, document: Document) -> Correction? {
+fn Rule.correct_article(
+  self,
+  found: Occurrence,
+  document: Document,
+  is_shouted: Bool,
+) -> Correction? {
   proved require found.is_in(document.layout.text)
 
-  articles.correct(try @article, document.layout, found, document.convention)
+  articles.correct(try @article, document.layout, found, document.convention, is_shouted)
 }
 
-// Returns the new term in the occurrence's style, and whether that's a guess.
-fn Rule.rewrite(self, found: Occurrence, document: Document) -> (Text, Bool) {
+// The new term in an occurrence's style. `is_shouted` is as in Inferred.
+data Rewrite { after: Text, is_guess: Bool, is_shouted: Bool }
+
+fn Rule.rewrite(self, found: Occurrence, document: Document) -> Rewrite {
   proved require found.is_in(document.layout.text), found.word_count == @from.words.size
 
   inferred = inference.infer(document, found, @from, @spellings, @to, @has_own_s)
@@ -358,8 +365,11 @@ fn Rule.rewrite(self, found: Occurrence, document: Document) -> (Text, Bool) {
 
   // What's already there is safe as it stands, as the quote of '''buyer's row''' is.
   is_there = written == document.layout.text[found.start..found.end]
-  after = if is_there { written } else { document.layout.escape(written, found.start, found.end) }
-  (after, inferred.is_guess or not @is_number_known)
+  Rewrite {
+    after: if is_there { written } else { document.layout.escape(written, found.start, found.end) },
+    is_guess: inferred.is_guess or not @is_number_known,
+    is_shouted: inferred.is_shouted,
+  }
 }
 
 fn outside(parts: [Part], take changes: List<Change>) -> List<Change> {
@@ -499,12 +509,13 @@ spec fn Rule.makes(self, change: Change, found: Occurrence, document: Document) 
     and change.part == document.layout.passage_of(found.start, found.end)?.part
     and @from != @to
     and change.after != change.before
-    and @rewrite(found, document) == (change.after, change.is_guess)
+    and change.after == @rewrite(found, document).after
+    and change.is_guess == @rewrite(found, document).is_guess
 }
 
 spec fn Rule.keeps(self, found: Occurrence, document: Document) -> Bool {
   @from == @to
-    or @rewrite(found, document).0 == between(document.layout.text, found.start, found.end)
+    or @rewrite(found, document).after == between(document.layout.text, found.start, found.end)
 }
 
 spec fn are_in_order(changes: [Change]) -> Bool {

@@ -2,6 +2,7 @@
 
 import unicode
 
+import ./context
 import ./conventions { Convention }
 import ./layout { Layout }
 import ./search { Occurrence, Span }
@@ -12,12 +13,14 @@ pub type Article = a | an
 // What to write in place of an article.
 pub data Correction { span: Span, after: Text }
 
-// Returns none unless the other article comes right before the occurrence.
+// Returns none unless the other article comes right before the occurrence. `is_shouted` is as in
+// Inferred.
 pub fn correct(
   given: Article,
   layout: Layout,
   found: Occurrence,
   convention: Convention,
+  is_shouted: Bool,
 ) -> Correction? {
   proved require found.is_in(layout.text)
 
@@ -29,13 +32,18 @@ pub fn correct(
   inside = passage?.start else 0
   span = try word_before(text, found.start)
   if span.start < inside { return none }
+  before = text[inside..span.start]
   after = match (given, words.visible(text[span.start..span.end])[..]) {
     (:a, "an") => "a"
+    (:a, "An" | "AN") => "A"
     (:an, "a") => "an"
+    (:an, "A") if is_shouted => "AN"
+    // Anywhere else it may be a name, as in "Plan A".
+    (:an, "A") if context.starts_sentence_after(before) => "An"
     else => return none
   }
 
-  is_article = can_precede_article(text[inside..span.start])
+  is_article = can_precede_article(before)
     and search.is_spacing(layout, passage, Span { start: span.end, end: found.start })
   if is_article { Correction { span, after } } else { none }
 }

@@ -112,6 +112,10 @@ pub fn Context.touches_letter(self) -> Bool {
   @previous.is_adjacent_letter() or @next.is_adjacent_letter()
 }
 
+pub fn Context.touches_underscore(self) -> Bool {
+  @previous.gap.ends_with("_") or @next.gap.starts_with("_")
+}
+
 // Even with the prose convention, an occurrence that touches a letter is part of a name.
 pub fn Context.is_in_prose(self) -> Bool { @setting is :prose and not @touches_letter() }
 
@@ -141,11 +145,14 @@ fn Neighbor.is_adjacent_number(self) -> Bool {
   @gap.is_empty() and words.first_kind(@word) is :digit
 }
 
+pub fn Context.starts_sentence(self) -> Bool { @previous.ends_sentence() }
+
+pub fn starts_sentence_after(text: Str) -> Bool { neighbor_before(text).ends_sentence() }
+
 // A heading or a list's item counts as a sentence, but a line that's only wrapped doesn't.
-pub fn Context.starts_sentence(self) -> Bool {
-  gap = @previous.gap
-  starts_line = gap.chars.any(search.is_line_break) and not search.can_join(gap.trim_prefix(","))
-  @previous.word.is_empty() or starts_line or gap.chars.any(c => c is '.' | '!' | '?')
+fn Neighbor.ends_sentence(self) -> Bool {
+  starts_line = @gap.chars.any(search.is_line_break) and not search.can_join(@gap.trim_prefix(","))
+  @word.is_empty() or starts_line or @gap.chars.any(c => c is '.' | '!' | '?')
 }
 
 // These return none unless the word is in the same name or the same run of prose.

@@ -41,8 +41,9 @@ pub fn Document.new(text: Str, convention: Convention, syntax: Syntax?) -> Docum
 }
 
 // `is_guess` says that the text didn't settle how to join the new words, or that the old ones
-// belong together.
-pub data Inferred { style: Style, is_guess: Bool }
+// belong together. `is_shouted` says that the style is all capitals, and that no underscore makes
+// the occurrence a constant's name.
+pub data Inferred { style: Style, is_guess: Bool, is_shouted: Bool }
 
 // `spellings` are all the ways that `from` was given, and `has_own_s` is as in Style.
 pub fn infer(
@@ -97,7 +98,12 @@ pub fn infer(
     some(:code | :comment) => false
   }
 
-  Inferred { style, is_guess: (is_join_guessed and to.words.size > 1) or is_wrap_guessed }
+  has_underscore = whole.has('_') or context.touches_underscore()
+  Inferred {
+    style,
+    is_guess: (is_join_guessed and to.words.size > 1) or is_wrap_guessed,
+    is_shouted: style.first is :upper and style.rest is :upper and not has_underscore,
+  }
 }
 
 fn Document.lone_join(self, word: Str, context: Context, capitals: Capitals, to: Phrase) -> Join {

@@ -51,6 +51,10 @@ test "nothing else may come between" {
   expect with_an("It is a{gap}message").changes.map(change => change.before) == ["message"]
 }
 
+test "an empty line parts an article from an occurrence" {
+  expect with_an("It is a\n\nmessage.").text == "It is a\n\norder note."
+}
+
 test "an article begins the text, or follows white space, a parenthesis or a double quote" {
   start = each("", "x ", "x\t", "x\n", "x\u{a0}", "f(", "x\"")
   expect with_an("{start}a message").text == "{start}an order note"
@@ -90,6 +94,59 @@ test "an a that's part of another occurrence goes with that one" {
 test "two terms can be swapped with their articles" {
   renamings = [renaming("owl", "hawk", :a), renaming("hawk", "owl", :an)]
   expect rename.all("an owl, a hawk", renamings).text == "a hawk, an owl"
+}
+
+test "an article changes before any spelling, and keeps a sentence's capital" {
+  result = with_an("A message came. Keep a MessageQueue (a message_id each), and an  message.")
+  expect result.text
+    == "An order note came. Keep an OrderNoteQueue (an order_note_id each), and an  order note."
+  expect result.changes.size == 7
+}
+
+test "An and AN become A, wherever they stand" {
+  renamings = [renaming("error", "user fault", :a)]
+  expect rename.all("An error is an error. SEND AN ERROR NOW", renamings, :prose).text
+    == "A user fault is a user fault. SEND A USER FAULT NOW"
+  expect rename.all("set An error, AN ERROR_ID, aN error", renamings, :prose).text
+    == "set A user fault, A USER_FAULT_ID, aN user fault"
+}
+
+test "A becomes AN before a style of all capitals, with no underscore" {
+  (text, after) = each(
+    ("SEND A MESSAGE NOW", "SEND AN ORDER NOTE NOW"),
+    ("A MESSAGE-ID", "AN ORDER-NOTE-ID"),
+    ("a MESSAGE", "an ORDER NOTE"),
+    ("A MESSAGE_ID is set.", "An ORDER_NOTE_ID is set."),
+    ("SET A MESSAGE\u{ad}_ID", "SET A ORDER_NOTE\u{ad}_ID"),
+    ("A LINE ITEM", "AN ENTRY"),
+    ("A LINE_ITEM", "An ENTRY"),
+    ("A URL is a URL.", "An address is an address."),
+    ("SEND A URL NOW", "SEND AN ADDRESS NOW"),
+    ("A LINEITEMQueue", "AN ENTRYQueue"),
+    ("A TASKQueue", "An EVENTQueue"),
+  )
+
+  renamings = [
+    renaming("message", "order note", :an),
+    renaming("line item", "entry|entries", :an),
+    renaming("task", "event", :an),
+    renaming("URL", "address|addresses", :an),
+  ]
+
+  expect rename.all(text, renamings, :prose).text == after
+}
+
+test "otherwise A only counts where it begins a sentence" {
+  start = each("", "\u{feff}", "Go. ", "Go? (", "Go\n\n", "Go\n- ", "# ", "\"")
+  expect with_an("{start}A message came").text == "{start}An order note came"
+  expect with_an("Read the Plan A message.").text == "Read the Plan A order note."
+  expect with_an("Read the Plan\nA message.").text == "Read the Plan\nA order note."
+}
+
+test "a sentence begins with its comment or string, and runs on over a comment's lines" {
+  expect with_an("x = 'A message' # A message", :snake_case, :hash).text
+    == "x = 'An order note' # An order note"
+  expect with_an("# Plan\n# A message", :snake_case, :hash).text == "# Plan\n# A order note"
 }
 
 test "with a syntax, only comments and strings have articles" {
