@@ -52,3 +52,10 @@ test "many comments and strings, side by side or one inside another" {
   text = piece.repeat(20_000)
   expect renamed(text, [("cat", "dog")], syntax: syntax) == text.replace("cat", "dog")
 }
+
+test "many articles, on one line or on many" {
+  piece = each("a cat ", "A cat. ", "a\n# cat ", "a\rcat ")
+  text = "# {piece.repeat(20_000)}"
+  expect rename.all(text, [renaming("cat", "owl", :an)]).text
+    == text.replace("cat", "owl").replace("a", "an").replace("A", "An")
+}
