@@ -9,11 +9,13 @@ import ./core/articles { Correction }
 import ./core/conventions
 import ./core/excerpts { Position }
 import ./core/inference { Document }
+import ./core/layout { Layout }
 import ./core/outline
 import ./core/overlaps
 import ./core/phrases { Phrase }
 import ./core/search { Index, Occurrence }
 import ./core/wholeness
+import ./core/words
 
 // If a term has no plural of its own, give the singular twice. Give a new term's article to have an
 // "a" or "an" before it agree. An old term's is ignored.
@@ -237,10 +239,12 @@ pub fn Renamer.apply(
 
   claim is_faithful(result, text)
 
-  // These lead from the text to its occurrences, to their winners, and to the changes.
+  // These lead from the text to its occurrences, to their winners, and to the changes. An article
+  // is never changed without its occurrence, even if some parts are left alone.
   claim @index.finds_words(found, source.layout)
     and overlaps.are_winners(chosen, found)
     and @renames_exactly(chosen, in_every_part, source)
+    and @has_no_stray_change(chosen, result.changes, source)
 
   // Leaving a part alone drops its changes, and does nothing to any other.
   claim result.changes == in_every_part.filter(change => not change.is_in(leave_alone))
@@ -261,6 +265,7 @@ pub fn Renamer.apply(
   document = Document.new(text, convention, syntax)
   winners = overlaps.winners(@index.find_all(document.layout), text.size)
   changes = outside(leave_alone, @changes_to(document, winners))
+  proof articles_stay_with_occurrences(self, winners, in_every_part, changes, leave_alone, document)
   prove every change in changes { document.layout.is_unbroken(change.start, change.end) }
   Renamed { text: splice(text, changes), changes }
 }
@@ -483,8 +488,9 @@ spec fn Renaming.new_term(self, number: Number) -> Phrase? {
 
 spec fn Term.key(self, number: Number) -> List<Text>? { phrases.parse(@form(number))?.key() }
 
-// Only winners are changed, and each one is, unless it's to stay as it's written. `is_of` says that
-// a winner was ranked by the number of words in its rule's term.
+// Each winner is changed, unless it's to stay as it's written, and nothing else is but the article
+// of one that's changed. `is_of` says that a winner was ranked by the number of words in its rule's
+// term.
 spec fn Renamer.renames_exactly(
   self,
   winners: [Occurrence],
@@ -495,12 +501,51 @@ spec fn Renamer.renames_exactly(
     winner.is_in(document.layout.text) and winner.is_of(@index.phrases)
   })
     and (every change in changes {
-      any winner in winners { @rules[winner.phrase].makes(change, winner, document) }
+      any winner in winners {
+        rule = @rules[winner.phrase]
+        rule.makes(change, winner, document)
+          or (rule.is_article_of(change, winner, document.layout)
+            and not rule.keeps(winner, document))
+      }
     })
     and every winner in winners {
       @rules[winner.phrase].keeps(winner, document)
         or any change in changes { @rules[winner.phrase].makes(change, winner, document) }
     }
+}
+
+// Each change is a winner's, or is to the article of a winner that's changed too.
+spec fn Renamer.has_no_stray_change(
+  self,
+  winners: [Occurrence],
+  changes: [Change],
+  document: Document,
+) -> Bool {
+  every change in changes {
+    any winner in winners {
+      rule = @rules[winner.phrase]
+      rule.makes(change, winner, document)
+        or (rule.is_article_of(change, winner, document.layout)
+          and any next in changes { rule.makes(next, winner, document) })
+    }
+  }
+}
+
+// An article is in its occurrence's part, so both are dropped or neither is.
+proof fn articles_stay_with_occurrences(
+  renamer: Renamer,
+  winners: [Occurrence],
+  changes: [Change],
+  kept: [Change],
+  parts: [Part],
+  document: Document,
+) {
+  require renamer.renames_exactly(winners, changes, document)
+  require kept == changes.filter(change => not change.is_in(parts))
+  claim renamer.has_no_stray_change(winners, kept, document)
+
+  prove every change in kept { changes.has(change) and not change.is_in(parts) }
+  prove every change in changes { change.is_in(parts) or kept.has(change) }
 }
 
 spec fn Rule.makes(self, change: Change, found: Occurrence, document: Document) -> Bool {
@@ -511,6 +556,16 @@ spec fn Rule.makes(self, change: Change, found: Occurrence, document: Document) 
     and change.after != change.before
     and change.after == @rewrite(found, document).after
     and change.is_guess == @rewrite(found, document).is_guess
+}
+
+// The change turns the other article, right before the occurrence, into the one that was given.
+spec fn Rule.is_article_of(self, change: Change, found: Occurrence, layout: Layout) -> Bool {
+  @article is some(given)
+    and articles.turns_to(given, words.visible(change.before), change.after)
+    and articles.is_right_before(layout, change.end, found.start)
+    and (change.renaming, change.number, change.is_guess) == (@renaming, @number, false)
+    and change.part == layout.passage_of(found.start, found.end)?.part
+    and layout.passage_of(change.start, change.end) == layout.passage_of(found.start, found.end)
 }
 
 spec fn Rule.keeps(self, found: Occurrence, document: Document) -> Bool {

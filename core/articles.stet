@@ -2,10 +2,12 @@
 
 import unicode
 
+import ./blanking
 import ./context
 import ./conventions { Convention }
 import ./layout { Layout }
 import ./search { Occurrence, Span }
+import ./wholeness { is_capital, is_caseless, is_digit, is_small }
 import ./words
 
 pub type Article = a | an
@@ -23,17 +25,34 @@ pub fn correct(
   is_shouted: Bool,
 ) -> Correction? {
   proved require found.is_in(layout.text)
+  claim if result is some(article) {
+    article.span.is_in(layout.text)
+      and article.span.start < article.span.end
+      and wholeness.is_whole(layout.text, article.span.start, article.span.end)
+  }
+
+  claim if result is some(article) {
+    is_right_before(layout, article.span.end, found.start)
+      and layout.passage_of(article.span.start, article.span.end)
+        == layout.passage_of(found.start, found.end)
+  }
+
+  claim if result is some(article) {
+    turns_to(given, words.visible(layout.text[article.span.start..article.span.end]), article.after)
+  }
 
   passage = layout.passage_of(found.start, found.end)
   is_code = if passage is some(around) { around.part is :code } else { convention.is_code() }
   if is_code { return none }
 
   text = layout.bare[..]
-  inside = passage?.start else 0
   span = try word_before(text, found.start)
-  if span.start < inside { return none }
-  before = text[inside..span.start]
-  after = match (given, words.visible(text[span.start..span.end])[..]) {
+  if layout.passage_of(span.start, span.end) != passage { return none }
+  proof blanking.keeps_insides(text, layout.text, span.start)
+  proof blanking.keeps_insides(text, layout.text, span.end)
+
+  before = text[(passage?.start else 0)..span.start]
+  after = match (given, words.visible(layout.text[span.start..span.end])[..]) {
     (:a, "an") => "a"
     (:a, "An" | "AN") => "A"
     (:an, "a") => "an"
@@ -51,14 +70,42 @@ pub fn correct(
 // Returns the last word before this position, past any signs and white space.
 fn word_before(text: Str, at: Size) -> Span? {
   proved require text.is_boundary(at)
+  claim if result is some(span) {
+    span.is_in(text)
+      and span.start < span.end <= at
+      and wholeness.is_whole(text, span.start, span.end)
+  }
+
+  claim if result is some(span) { has_no_word(text[span.end..at]) }
 
   end = unicode.split_suffix_where(text[..at], c => words.kind_of(c) is :other | :invisible).0.size
-  if end == 0 { return none }
-  Span { start: end - words.last_piece(text[..end]).size, end }
+  start = end - words.last_piece(text[..end]).size
+  is_word = start < end and words.is_edge(text, start) and words.is_edge(text, end)
+  if is_word { Span { start, end } } else { none }
 }
 
 // So the "a" of "-a" or "x.a" is no article.
 fn can_precede_article(before: Str) -> Bool {
   last = words.last_char(unicode.split_suffix_where(before, words.is_invisible).0) else return true
   last.is_space() or last is '(' | '"'
+}
+
+// Whether this changes the other article to the given one, and keeps the case of its first letter.
+pub spec fn turns_to(given: Article, before: [u8], after: [u8]) -> Bool {
+  match given {
+    :a => (before == "an" and after == "a") or ((before == "An" or before == "AN") and after == "A")
+    :an => (before == "a" and after == "an") or (before == "A" and (after == "An" or after == "AN"))
+  }
+}
+
+// Whether what ends at `end` comes before `start`, with no letter or digit between them.
+pub spec fn is_right_before(layout: Layout, end: Size, start: Size) -> Bool {
+  end <= start
+    and layout.bare.is_boundary(end)
+    and layout.bare.is_boundary(start)
+    and has_no_word(layout.bare[end..start])
+}
+
+spec fn has_no_word(text: Str) -> Bool {
+  text.chars.all(c => not (is_small(c) or is_capital(c) or is_caseless(c) or is_digit(c)))
 }
