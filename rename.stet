@@ -543,9 +543,6 @@ proof fn articles_stay_with_occurrences(
   require renamer.renames_exactly(winners, changes, document)
   require kept == changes.filter(change => not change.is_in(parts))
   claim renamer.has_no_stray_change(winners, kept, document)
-
-  prove every change in kept { changes.has(change) and not change.is_in(parts) }
-  prove every change in changes { change.is_in(parts) or kept.has(change) }
 }
 
 spec fn Rule.makes(self, change: Change, found: Occurrence, document: Document) -> Bool {

@@ -48,6 +48,8 @@ pub fn correct(
   text = layout.bare[..]
   span = try word_before(text, found.start)
   if layout.passage_of(span.start, span.end) != passage { return none }
+
+  // Both ends are whole in the bare text, so they are in the original.
   proof blanking.keeps_insides(text, layout.text, span.start)
   proof blanking.keeps_insides(text, layout.text, span.end)
 
