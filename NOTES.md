@@ -42,7 +42,7 @@ Writing
 - An old term whose plural is its singular is taken as singular, and marked as a guess if the new forms differ. Its new plural is never written, so it can't cause a conflict.
 - A final "s" that a plural adds to a singular's own may be small, as in "OSs". If two renamings share both plurals, and either new singular has the final "s", it's never small.
 - If an old term is given in several spellings, any of them is enough for the rules that keep a new term's hyphens, dots, slashes, humps and capitals as given.
-- Two new terms conflict if they differ at all, even as "dog" and "Dog" do, or if only one has an article.
+- Two new terms conflict if they differ at all, even as "dog" and "Dog" do.
 - A replacement that equals what was there isn't listed as a change.
 - Where an occurrence joins its words in several ways, its first separator joins all the new ones, so "lineItem_price" becomes "cart_row_cost". But one that's joined just as its term was given gets a new term with separators as that was given.
 - A lone word in code follows the convention that more of the text's names use. In a tie it's snake case, unless the new term was given with humps.
@@ -71,8 +71,7 @@ With a syntax
 - A quote that opens or closes a string is no apostrophe, so `f's3_key'` holds "S3". The name before it, such as `f`, is code.
 - The signs that open and close a comment, a string or its code are never part of a term, so the comment `#todo` holds no "#todo".
 - Those signs count as white space before an article, so `#a message` has one on any line of a comment.
-- Code that's open in a string runs to its matching brace, even past the line's end in a string that one quote opened.
-- In a string, a new term's quote gets a backslash if it's the kind that opened the string, whether one or three did. An occurrence that's already the new term isn't changed just to add one.
+- A new term's quote gets a backslash in a string that three of its kind opened, too. An occurrence that's already the new term isn't changed just to add one.
 - A comment fills a line if only white space and invisible characters are beside it. A run of `/* … */` lines is one comment too, but a `//` line isn't joined to one, since a change across them could drop the `*/`.
 - In code, a hyphen parts two names even if I gave the term with it, and a new term's hyphens are never written. A dot or a slash only joins the two words that I gave it between, in any spelling of the term.
 - "The text's names" are those of the whole text, with its comments, its strings and any part that's left alone.

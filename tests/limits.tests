@@ -80,6 +80,26 @@ test "an apostrophe beside a term isn't rewritten, and nor is an article unless 
   expect renamed("the cats' food", [("cat", "mouse|mice")]) == "the mice' food"
 }
 
+test "some articles are missed" {
+  text = each(
+    `a new message, a "message", a *message*, f"a {message}"`,
+    "a\tmessage, a\n\nmessage, a\\\nmessage",
+    `[a message], "\na message", 'a message', //a message`,
+    "send_a_message, sendAMessage",
+    "Note: A message, Send A Message, SET A MESSAGE_ID, SEND A URL",
+  )
+
+  renamings = [renaming("message", "order note", :an), renaming("URL", "address|addresses", :an)]
+  expect rename.all(text, renamings, :prose).text
+    == renamed(text, [("message", "order note"), ("URL", "address|addresses")], :prose)
+}
+
+test "a letter that only looks like an article is changed" {
+  text = "plan a message, PLAN A MESSAGE, func f(a Message)"
+  expect rename.all(text, [renaming("message", "event", :an)]).text
+    == "plan an event, PLAN AN EVENT, func f(an Event)"
+}
+
 test "a term's words may be run together, even if that spells another word" {
   expect renamed("lineitem", [("line item", "cart row")]) == "cartrow"
   expect renamed("a carpet", [("car pet", "van dog")]) == "a vandog"
