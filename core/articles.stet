@@ -80,11 +80,13 @@ fn word_before(text: Str, at: Size) -> Span? {
 
   claim if result is some(span) { has_no_word(text[span.end..at]) }
 
-  end = unicode.split_suffix_where(text[..at], c => words.kind_of(c) is :other | :invisible).0.size
+  end = unicode.split_suffix_where(text[..at], is_sign_or_space).0.size
   start = end - words.last_piece(text[..end]).size
   is_word = start < end and words.is_edge(text, start) and words.is_edge(text, end)
   if is_word { Span { start, end } } else { none }
 }
+
+fn is_sign_or_space(c: Char) -> Bool { words.kind_of(c) is :other | :invisible }
 
 // So the "a" of "-a" or "x.a" is no article.
 fn can_precede_article(before: Str) -> Bool {
