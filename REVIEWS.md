@@ -67,3 +67,81 @@ Text that's changed wrongly:
 - A letter that's no article: `Choose plan a message` gets `plan an order note`, and the "an" is no guess.
 - "car pet" to "dog" turns `red carpet` into `red dog`, with no guess.
 - The first spelling of a repeated term decides how it's read. With "url" and then "URL" to "web link", `Use the URL` gets `WEB LINK`, and in the other order `web link`. With "e mail" and then "e-mail" to "text message", `Use e-mail now.` gets `text-message`, and in the other order `text message`.
+
+## 2027-01-07, a second review, at c9be749
+I looked where the first review didn't, again from a program that isn't committed. Plurals end in "s", or are the singular for a name or a number. The code hasn't changed since that review, so its three bugs are still open, and these are numbered on from them.
+
+### What I tried
+- About 500 cases by hand: one term inside another, version numbers, irregular plurals, English terms in Chinese, Japanese and Thai, and what stands beside an escape.
+- 6,112 Markdown and reStructuredText files with `:prose`, and 1,500 C and C++ headers with `:slash`. Of their 55,827 changes I read one of each kind, and the commonest words that were left behind.
+- 30,000 drawn sets of different, overlapping terms, forwards and in reverse. Their order never changed the text.
+- 30,000 texts built from a known answer, which swap two terms in nine styles and both numbers. All were right.
+- 80,000 renamings at once took under 2 s, and a 9.6 MB line with 1.28 million changes took 11 s. Both grew about linearly.
+
+I saw no panic. I found four more bugs. None of the wrong changes in them is marked as a guess.
+
+### Bug 4. A term with "1.2" in it also renames the number 12
+Rename "1.0" to "2.0", with `:snake_case` and `:hash`.
+- Input: `version = "1.0"; retries = 10`
+- Right: `version = "2.0"; retries = 10`
+- Got: `version = "2.0"; retries = 20`
+
+Rename "Section 1.2" to "Section 1.3", with `:prose`.
+- Input: `See Section 1.2 and Section 12.`
+- Right: `See Section 1.3 and Section 12.`
+- Got: `See Section 1.3 and Section 1.3.`
+
+SPEC.md replaces a term "in all its spellings", and ten is no spelling of 1.0. README.md warns that "car pet" finds "carpet", but says nothing of numbers. A name such as `python39` may fairly spell "Python 3.9", but these numbers are in no name, and the changed code still runs, with another value.
+
+### Bug 5. A term with a capital is missed right after Chinese, Japanese or Thai
+These scripts often have no space around an English term. All of these have `:prose`, and the first is missed in a `#` comment too.
+
+| Renamings | Input | Right | Got |
+|-|-|-|-|
+| "SQL Server" to "MySQL" | `これはSQL Serverです` | `これはMySQLです` | unchanged |
+| the same, and "server" to "host" | `我们使用SQL Server数据库` | `我们使用MySQL数据库` | `我们使用SQL Host数据库` |
+| "line item" to itself, and "item" to "product" | `请填写Line Item的名称` | unchanged | `请填写Line Product的名称` |
+| "Paris" to "New York" | `我在Paris工作` | `我在New York工作` | `我在NewYork工作` |
+| "Postgres" to "MySQL" | `これはPostgresです` | `これはMySQLです` | `これはMySqlです` |
+
+NOTES.md ends a word "between scripts with and without case", and its rule 5 leaves no occurrence behind. The term stands in a sentence, and in the first row exactly as it was given. The last two rows find it, but write it as code, and the last loses capitals against rules 8 and 10. In small letters, `これはsql serverです` and `请填写line item的名称` come out right.
+
+### Bug 6. A term loses to a shorter one inside it, if that has two humps
+Rename "iPadOS" to "Android", and "iPadOS app" to itself, with `:prose`.
+- Input: `The iPadOS app runs on iPadOS.`
+- Right: `The iPadOS app runs on Android.` It's right with "macOS" in place of "iPadOS".
+- Got: `The Android app runs on Android.`, in either order of the renamings.
+
+Rename "lineItemId" to "rowId", and "cart.lineItemId" to "basket.key", with `:camel_case` and `:slash`.
+- Input: `f(cart.lineItemId)`
+- Right: `f(basket.key)`, as with the second renaming alone.
+- Got: `f(cart.rowId)`
+
+"DuckDuckGo browser" loses to "DuckDuckGo" too. SPEC.md says that the term with more words wins, and README.md offers this as the way to protect a longer term. NOTES.md counts a hump as a break in some terms and not in others. But a term that's all of another and one word more has more words, whichever way both are counted. The proof of who wins takes those counts as it gets them.
+
+### Bug 7. An acronym's plural in "es" is cut in the middle of the acronym
+"SMS" is given with the plural "SMSes", and "OS" with "OSes".
+
+| Renaming | Convention | Input | Right | Got |
+|-|-|-|-|-|
+| "text message" to "SMS" | `:snake_case`, `:hash` | `send_text_messages(MAX_TEXT_MESSAGES)` | `send_smses(MAX_SMSES)` | `send_sm_ses(MAX_SM_SES)` |
+| the same | the default | `Send text messages.` | `Send SMSes.` | `Send SM ses.` |
+| "OS" to "operating system" | `:snake_case`, `:hash` | `SUPPORTED_OSES` | `SUPPORTED_OPERATING_SYSTEMS` | `SUPPORTED_OPERATINGSYSTEMS` |
+| the same | the default | `Both OSes work.` | `Both operating systems work.` | `Both OperatingSystems work.` |
+
+SPEC.md takes the plural from the user, and matches each occurrence's separators and number. The singular shows that "SMS" is one word, and it comes out right, as in `send_sms` and `SUPPORTED_OPERATING_SYSTEM`. So one term is written in two ways in a file. The plurals "SMSs" and "OSs" aren't cut.
+
+### For the owner to decide
+I saw each of these. They follow README.md or NOTES.md, but could hurt a user.
+
+Changed wrongly:
+- **An escape's letter does more harm than the missed word that README.md names,** even with a syntax, and with no guess. `"Done.\nMessage sent"` becomes `"Done.\nOrderNote sent"`, and `"ID\tMESSAGE\tDATE now"` gets `OrderNote` too. Renaming the variable "n" to "count" turns `"a\n"` into `"a\count"`, and "None" to "nothing" turns the "one" of `"zero\none\ntwo x"` into "othing".
+- **A number or a hash is read as a name.** "x" to "left" turns `0xFF` into `0leftFF`. "id" to "key code" changes the `Id` of `"sha512-9xQ/Id+7kId0w=="` twice, once with no guess.
+- **Two names may become one,** with no guess. "ID" to "key code" turns `userID + userId` into `userKeyCode + userKeyCode`.
+- **A version's dot is lost.** "Python 3.9" to "Python 3.12" turns `python-3.9.tar.gz` into `python-3-12.tar.gz` with no guess. `#!/usr/bin/env python3.9` gets `python 3.12` and `"python3.9"` becomes `"python_3_12"`, which are guesses.
+
+Missed, with nothing in the preview:
+- An acronym before small letters, as "API" is in `newAPIv2Client`, and "TLS" in `TLSv1`. By the same rule, "PC" to "computer" turns `PCIe` into `ComputerIe`.
+- A term with two spaces or a no-break space after its own dot, as in `St.  Louis`.
+- Turkish capitals, so "işlem" isn't found in `İşlem`.
+- Code after a backslash in an f-string, such as `rf"\{message}"`, if strings are left alone. Python reads that as the variable.
