@@ -1,8 +1,10 @@
 // With a syntax, a string's escapes stay as they are.
 
-import rename { Syntax }
+import random
 
-import ./helpers { renamed }
+import rename { Change, Convention, Renamer, Syntax }
+
+import ./helpers { renamed, renaming }
 
 const letters: List<(Str, Str)> = [("n", "count"), ("x", "left"), ("d", "day")]
 const message = ("message", "order note")
@@ -32,4 +34,59 @@ test "any other letter after a backslash may begin a longer word" {
   expect renamed(`"App\Message"`, [message], :snake_case, :hash) == `"App\OrderNote"`
   expect renamed(`"Done.\\nmessage sent"`, [message], :snake_case, :hash)
     == `"Done.\\nmessage sent"`
+}
+
+// Each escape, and what it's to be read like. A tilde is in no word and isn't white space, and no
+// term has a "q".
+const escapes: List<(Text, Text)> = [
+  (`\n`, "~~"),
+  (`\r`, "~~"),
+  (`\t`, "~~"),
+  (`\\`, "~~"),
+  (`\x41`, "~q41"),
+  (`\d `, "~q "),
+  (`\T+`, "~Q+"),
+  (`\é.`, "~ø."),
+]
+
+const pieces: List<Text> = [
+  "n",
+  "t",
+  "x",
+  "ame",
+  "cat",
+  "Cat",
+  "CAT",
+  "URL",
+  "a ",
+  "'t",
+  " ",
+  " ",
+  ".",
+  "_",
+  "(",
+  "\u{ad}",
+]
+
+fn outcome(changes: [Change]) -> List<(Size, Text, Text, Bool)> {
+  changes.map(change => (change.start, change.before, change.after, change.is_guess))
+}
+
+test "in any string, an escape is never changed, and what's around it is read as beside a sign" (
+  syntax: Syntax,
+  convention: Convention,
+  seed: u64,
+) {
+  terms = ["n", "r", "t", "x", "d", "é", "x41", "name", "cat", "n cat", "d cat", "URL"]
+  renamer = Renamer.new(terms.map(from => renaming(from, "old owl", :an)))
+  choices = escapes + pieces.map(piece => (piece, piece))
+  var rng = random.new(seed)
+  for _ in 0..10 {
+    drawn = List.filled_by(8, _ => choices[rng.below(choices.size)])
+    opening = ["\"", "r\"", "f\"\{n}"][rng.below(3)]
+    text = opening + drawn.map(each => each.0).join("") + "\" + cat"
+    with_signs = opening + drawn.map(each => each.1).join("") + "\" + cat"
+    expect (text, outcome(renamer.apply(text, convention, syntax).changes))
+      == (text, outcome(renamer.apply(with_signs, convention, syntax).changes))
+  }
 }
