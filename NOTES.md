@@ -19,12 +19,13 @@
 12. A part that I leave alone stays byte for byte as it was, and the other parts get exactly the changes that they otherwise would.
 13. An article only changes right before an occurrence that's changed, and only to the one that I gave.
 14. Where I give no article, none is changed. Giving one makes no difference to any other change.
+15. With a syntax, every `\n`, `\r` and `\t` of a string stays as it was.
 
 ## Other rules
 Finding
 - A word ends at a character that's no letter or digit, at a hump, between a letter and a digit, and between scripts with and without case. Chinese or Thai isn't split further.
 - "can't" and "o'clock" are one word each. "cat's" holds the word "cat", but not the word "s". Any other apostrophe parts words, even that of "ma'am".
-- The letter of an escape is part of the next word.
+- Outside a syntax's strings, the letter of an escape is part of the next word.
 - "lineitem", "line.item" and "line/item" are spellings of "line item".
 - Case and the encoding of accents are ignored, but accents aren't. Invisible characters are ignored, and those inside an occurrence go with it.
 - A term's humps part its words if it has no separator but underscores, as in "m_lineItem". Beside a space or a dot they don't, so in "GitHub account" or "cart.lineItem" they're only spelling.
@@ -76,5 +77,6 @@ With a syntax
 - In code, a hyphen parts two names even if I gave the term with it, and a new term's hyphens are never written. A dot or a slash only joins the two words that I gave it between, in any spelling of the term.
 - "The text's names" are those of the whole text, with its comments, its strings and any part that's left alone.
 - A string's sentence runs on past the code that it holds, so `f"{n} URLs"` doesn't begin with "URLs".
-- An escape such as `\n` isn't white space, but an escaped line break is.
+- An escape such as `\n` isn't white space, but an escaped line break is. So it begins no sentence by itself.
+- A term that would hold an escape's letter, as "x41" would in `"\x41"`, isn't found there, and blocks no other.
 - In a comment or a string, a lone word that touches a letter, as "404" does in "http404", is written as code.

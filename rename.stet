@@ -14,7 +14,6 @@ import ./core/outline
 import ./core/overlaps
 import ./core/phrases { Phrase }
 import ./core/search { Index, Occurrence }
-import ./core/wholeness
 import ./core/words
 
 // If a term has no plural of its own, give the singular twice. Give a new term's article to have an
@@ -238,6 +237,7 @@ pub fn Renamer.apply(
   spec in_every_part = @changes_to(source, chosen)
 
   claim is_faithful(result, text)
+  claim every change in result.changes { source.layout.is_whole(change.start, change.end) }
 
   // These lead from the text to its occurrences, to their winners, and to the changes. An article
   // is never changed without its occurrence, even if some parts are left alone.
@@ -277,13 +277,15 @@ fn Renamer.changes_to(self, document: Document, winners: [Occurrence]) -> List<C
   proved require every winner in winners {
     winner.is_in(original)
       and winner.is_of(@index.phrases)
-      and wholeness.is_whole(original, winner.start, winner.end)
+      and document.layout.is_whole(winner.start, winner.end)
   }
 
   claim @renames_exactly(winners, result, document)
   claim are_in_order(result)
   claim every change in result {
-    replaces_whole_words(change, original) and is_placed(change, original)
+    is_cut_from(change, original)
+      and is_placed(change, original)
+      and document.layout.is_whole(change.start, change.end)
   }
 
   text = document.layout.text
@@ -390,8 +392,7 @@ fn outside(parts: [Part], take changes: List<Change>) -> List<Change> {
 fn Change.is_in(self, parts: [Part]) -> Bool { @part is some(part) and parts.has(part) }
 
 fn splice(text: Str, changes: [Change]) -> Text {
-  proved require are_in_order(changes),
-    every change in changes { replaces_whole_words(change, text) }
+  proved require are_in_order(changes), every change in changes { is_cut_from(change, text) }
   claim result == edited(text, changes)
 
   var spliced = "", done: Size = 0
@@ -410,13 +411,13 @@ fn splice(text: Str, changes: [Change]) -> Text {
 
 // The claims above are written in terms of these definitions.
 
-// The new text is the original with the listed changes and no others. Each replaces whole words of
+// The new text is the original with the listed changes and no others. Each replaces bytes of
 // the original and says where they are, and no two replace the same bytes.
 pub spec fn is_faithful(renamed: Renamed, original: [u8]) -> Bool {
   renamed.text == edited(original, renamed.changes)
     and are_in_order(renamed.changes)
     and every change in renamed.changes {
-      replaces_whole_words(change, original) and is_placed(change, original)
+      is_cut_from(change, original) and is_placed(change, original)
     }
 }
 
@@ -583,12 +584,11 @@ proof fn earlier_changes_end_first(changes: [Change]) {
   if changes.size > 0 { earlier_changes_end_first(changes[..changes.size - 1]) }
 }
 
-spec fn replaces_whole_words(change: Change, original: [u8]) -> Bool {
+spec fn is_cut_from(change: Change, original: [u8]) -> Bool {
   change.start < change.end <= original.size
     and original.is_boundary(change.start)
     and original.is_boundary(change.end)
     and change.before == original[change.start..change.end]
-    and wholeness.is_whole(original, change.start, change.end)
 }
 
 spec fn is_placed(change: Change, original: [u8]) -> Bool {

@@ -28,7 +28,7 @@ pub fn correct(
   claim if result is some(article) {
     article.span.is_in(layout.text)
       and article.span.start < article.span.end
-      and wholeness.is_whole(layout.text, article.span.start, article.span.end)
+      and layout.is_whole(article.span.start, article.span.end)
   }
 
   claim if result is some(article) {
@@ -50,8 +50,8 @@ pub fn correct(
   if layout.passage_of(span.start, span.end) != passage { return none }
 
   // Both ends are whole in the bare text, so they are in the original.
-  proof blanking.keeps_insides(text, layout.text, span.start)
-  proof blanking.keeps_insides(text, layout.text, span.end)
+  proof blanking.keeps_insides(text, layout.masked(), span.start)
+  proof blanking.keeps_insides(text, layout.masked(), span.end)
 
   before = text[(passage?.start else 0)..span.start]
   after = match (given, words.visible(layout.text[span.start..span.end])[..]) {

@@ -37,7 +37,9 @@ fn Sample.has_spaces(self) -> Bool { @gaps.any(gap => gap.chars.any(c => c.is_sp
 pub data Document { layout: Layout, convention: Convention, usage: Usage }
 
 pub fn Document.new(text: Str, convention: Convention, syntax: Syntax?) -> Document {
-  Document { layout: Layout(text, syntax), convention, usage: Usage.of(text) }
+  layout = Layout(text, syntax)
+  usage = Usage.of(layout.bare)
+  Document { layout, convention, usage }
 }
 
 // `is_guess` says that the text didn't settle how to join the new words, or that the old ones

@@ -18,20 +18,27 @@ pub data Passage {
   is_key: Bool = false,  // Whether it's a string with no white space outside its code.
 }
 
-// Bytes that an occurrence may span. A string has one on each side of any code that it holds.
+// Bytes that an occurrence may span. A string has one on each side of any code or control escape
+// that it holds.
 pub data Stretch { start: Size, end: Size, passage: Size }
 
 pub data Outline {
   passages: List<Passage> = [],
   stretches: List<Stretch> = [],  // These are in the order of the text.
   signs: List<Size> = [],         // Where each byte is that opens or closes a comment or a string.
+  controls: List<Size> = [],      // Where each control escape begins: a string's \n, \r or \t.
 }
 
-// Whether its passages can be cut from the text, and its signs are signs there.
+// Whether its passages can be cut from the text, and its signs and escapes are there.
 pub spec fn Outline.is_of(self, text: [u8]) -> Bool {
   @is_nested()
     and (every passage in @passages { passage.is_in(text) })
-    and every at in @signs { at < text.size and is_sign(text[at]) }
+    and (every at in @signs { at < text.size and is_sign(text[at]) })
+    and every at in @controls { is_control(text, at) }
+}
+
+pub spec fn is_control(text: [u8], at: Size) -> Bool {
+  at + 1 < text.size and text[at] == '\\' and text[at + 1] is 'n' | 'r' | 't'
 }
 
 spec fn Outline.is_nested(self) -> Bool {
@@ -175,6 +182,12 @@ fn Scanner.read_string(edit self, at: Size) -> Size {
 
   string = @strings[@strings.size - 1]
   if @has("\\\r\n", at) { return at + 3 }
+  if @text[at] == '\\' and @text.get(at + 1) is some('n' | 'r' | 't') {
+    @end_stretch(at, next: at + 2)
+    @outline.controls.push(at)
+    return at + 2
+  }
+
   if @text[at] == '\\' or (string.is_formatted and @has("\{\{", at)) { return at + 2 }
   if string.is_formatted and @text[at] == '{' { return @open_code(at, at + 1) }
   if string.quote is :backtick and @has("$\{", at) { return @open_code(at, at + 2) }

@@ -131,7 +131,7 @@ fn spelling_of(
 }
 
 pub fn Index.find_all(self, layout: Layout) -> List<Occurrence> {
-  claim every each in result { wholeness.is_whole(layout.text, each.start, each.end) }
+  claim every each in result { layout.is_whole(each.start, each.end) }
   claim every each in result { each.is_in(layout.text) and each.is_of(@phrases) }
   claim every each in result { layout.is_unbroken(each.start, each.end) }
 
@@ -149,9 +149,9 @@ pub fn Index.find_all(self, layout: Layout) -> List<Occurrence> {
   }
 
   // Both ends are whole in the bare text, so they are in the original.
-  prove every each in found { wholeness.is_whole(layout.text, each.start, each.end) } by {
-    blanking.keeps_insides(text, layout.text, each.start)
-    blanking.keeps_insides(text, layout.text, each.end)
+  prove every each in found { layout.is_whole(each.start, each.end) } by {
+    blanking.keeps_insides(text, layout.masked(), each.start)
+    blanking.keeps_insides(text, layout.masked(), each.end)
   }
 
   found
@@ -174,7 +174,8 @@ spec fn Index.finds_word(self, found: [Occurrence], layout: Layout, start: Size)
     phrase.words.size == 1 and words.key_of(phrase.words[0]) == key
   }
 
-  if is_phrase and key.size > 0 and layout.is_unbroken(start, end) {
+  is_free = layout.is_unbroken(start, end) and not layout.is_escape_letter(start, end)
+  if is_phrase and key.size > 0 and is_free {
     any each in found { each.start == start and each.end == end }
   } else {
     true
@@ -208,7 +209,7 @@ fn Index.find_at(self, layout: Layout, start: Size) -> List<Occurrence> {
     key.add(piece)
     candidates = @spellings[@spellings.partition_point(spelling => spelling.key < key)..]
     if piece.is_empty() or candidates.is_empty() or not candidates[0].key.starts_with(key) { break }
-    if not layout.is_unbroken(start, end) { break }
+    if not layout.is_unbroken(start, end) or layout.is_escape_letter(at, end) { break }
 
     equal = candidates[..candidates.partition_point(spelling => spelling.key == key)]
     if best_fit(equal, layout, Span { start, end }, joints) is some(fit) { found.push(fit) }

@@ -88,6 +88,13 @@ pub fn last_kind(text: Str) -> Kind {
 
 pub fn is_apostrophe(c: Char) -> Bool { c is '\'' | '’' }
 
+// Whether a backslash escapes what's at this position, if that's in a string.
+pub fn is_escaped(text: Str, at: Size) -> Bool {
+  proved require text.is_boundary(at)
+
+  unicode.split_suffix_where(text[..at], c => c == '\\').1.size % 2 == 1
+}
+
 pub fn is_invisible(c: Char) -> Bool { kind_of(c) is :invisible }
 
 pub fn is_in_name(c: Char) -> Bool { c == '_' or kind_of(c) is not :other }

@@ -36,6 +36,21 @@ test "any other letter after a backslash may begin a longer word" {
     == `"Done.\\nmessage sent"`
 }
 
+test "a term that holds an escape isn't found, whatever else it has" {
+  text = `"a\nb c\x41"`
+  from = each(`a\nb`, `a\\b`, `a\`, `\n`, `c\x`, "x41")
+  expect renamed(text, [(from, "dog")], syntax: :hash) == text
+}
+
+test "outside a string, a backslash escapes nothing" {
+  expect renamed(`\n # \n \ncat`, [("n", "m"), ("cat", "dog")], syntax: :hash) == `\m # \m \ncat`
+}
+
+test "an escape's letter makes no name of the word after it" {
+  expect renamed(`cat = "\nA \tB"`, [("cat", "guinea pig")], syntax: :hash)
+    == `guinea_pig = "\nA \tB"`
+}
+
 // Each escape, and what it's to be read like. A tilde is in no word and isn't white space, and no
 // term has a "q".
 const escapes: List<(Text, Text)> = [

@@ -114,10 +114,19 @@ test "an acronym that ends a title is taken for one in a sentence" {
   expect renamed("Change Your URL", [("URL", "web link")]) == "Change Your web link"
 }
 
-test "the letter of an escape is part of the next word" {
+test "without a syntax, the letter of an escape is part of the next word" {
   text = `"\ncat" C:\table`
   expect renamed(text, [("cat", "dog"), ("able", "fit")]) == text
   expect renamed(text, [("table", "chart")]) == `"\ncat" C:\chart`
+}
+
+test "a word that begins with the letter of a control escape is missed, even in a raw string" {
+  expect renamed(`r"C:\table"`, [("table", "chart")], syntax: :hash) == `r"C:\table"`
+}
+
+test "only an escape's first letter is safe, and a new word after a backslash may make an escape" {
+  expect renamed(`"\xFF App\message"`, [("FF", "GG"), ("message", "note")], syntax: :hash)
+    == `"\xGG App\note"`
 }
 
 test "with a syntax, a quote in a regular expression or a format opens a string" {
