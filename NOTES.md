@@ -20,6 +20,7 @@
 13. An article only changes right before an occurrence that's changed, and only to the one that I gave.
 14. Where I give no article, none is changed. Giving one makes no difference to any other change.
 15. With a syntax, every `\n`, `\r` and `\t` of a string stays as it was.
+16. A run of digits that touches no letter is never taken for digits that I gave apart.
 
 ## Other rules
 Finding

@@ -52,8 +52,8 @@ pub data Change {
   trailing: Text,
   renaming: Size,  // Its position in the list of renamings.
   number: Number,
-  // The text didn't settle the number or how to join the new words, or the change may span two
-  // statements of code.
+  // The text didn't settle the number or how to join the new words, the change may span two
+  // statements of code, or it takes one number for several.
   is_guess: Bool,
   part: Part? = none,  // It's none without a syntax.
 }

@@ -103,7 +103,7 @@ pub fn infer(
   has_underscore = whole.has('_') or context.touches_underscore()
   Inferred {
     style,
-    is_guess: (is_join_guessed and to.words.size > 1) or is_wrap_guessed,
+    is_guess: (is_join_guessed and to.words.size > 1) or is_wrap_guessed or found.joins_numbers,
     is_shouted: style.first is :upper and style.rest is :upper and not has_underscore,
   }
 }

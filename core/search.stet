@@ -7,6 +7,7 @@ import unicode
 
 import ./blanking
 import ./layout { Layout }
+import ./numbers { Numbers }
 import ./outline { Passage }
 import ./phrases { Phrase }
 import ./wholeness
@@ -18,9 +19,10 @@ pub data Span { start: Size, end: Size } where start <= end
 pub data Occurrence {
   start: Size,
   end: Size,
-  phrase: Size,      // Its position among the phrases of the Index.
+  phrase: Size,  // Its position among the phrases of the Index.
   word_count: Size,  // How many words the phrase has, even if the text runs them together.
   gaps: List<Span>,  // Where the text shows that one of those words ends and the next begins.
+  joins_numbers: Bool = false,  // As "Android44" does those of "Android 4.4".
 } where start < end
 
 // Whether the occurrence and its gaps can be cut from the text, one after another.
@@ -45,7 +47,7 @@ pub spec fn Span.is_in(self, text: [u8]) -> Bool {
 }
 
 // A phrase, as it's looked up. `key` is its words' keys, run together.
-type Spelling { key: Text, breaks: List<Break>, phrase: Size }
+type Spelling { key: Text, breaks: List<Break>, numbers: Numbers, phrase: Size }
   claim every i in 0..@breaks.size {
     every j in 0..i { @breaks[j].offset <= @breaks[i].offset }
   }
@@ -81,7 +83,8 @@ pub type Index { spellings: List<Spelling>, pub readonly phrases: ProofOnly<List
   }
   claim every phrase in @phrases {
     if words.key_of(phrase.words[0]) returns key {
-      phrase.words.size > 1 or any spelling in @spellings { spelling.key == key }
+      phrase.words.size > 1
+        or any spelling in @spellings { spelling.key == key and spelling.breaks.size == 0 }
     }
   }
 
@@ -127,7 +130,7 @@ fn spelling_of(
     key.add(key_of(phrase.words[at + 1]))
   }
 
-  Spelling { key, breaks, phrase: position }
+  Spelling { key, breaks, numbers: Numbers.of(phrase.words.join(" ")), phrase: position }
 }
 
 pub fn Index.find_all(self, layout: Layout) -> List<Occurrence> {
@@ -251,11 +254,15 @@ fn best_fit(spellings: [Spelling], layout: Layout, span: Span, joints: [Joint]) 
     }
   }
 
-  claim if spellings.size > 0 and joints.size == 0 { result is not none }
+  claim if joints.size == 0 and any spelling in spellings { spelling.breaks.size == 0 } {
+    result is not none
+  }
 
   var fits = List<Occurrence>()
   for at, spelling in spellings {
-    invariant if joints.size == 0 { fits.size == at }
+    invariant if joints.size == 0 and any done in spellings[..at] { done.breaks.size == 0 } {
+      fits.size > 0
+    }
 
     if spelling.fit(layout, span, joints) is some(fit) { fits.push(fit) }
   }
@@ -272,7 +279,7 @@ fn Spelling.fit(self, layout: Layout, span: Span, joints: [Joint]) -> Occurrence
   }
 
   claim if result is some(fit) { fit.phrase == @phrase and fit.word_count == @breaks.size + 1 }
-  claim if joints.size == 0 { result is not none }
+  claim if joints.size == 0 and @breaks.size == 0 { result is not none }
 
   text = layout.bare[..]
   passage = layout.passage_of(span.start, span.end)
@@ -295,12 +302,22 @@ fn Spelling.fit(self, layout: Layout, span: Span, joints: [Joint]) -> Occurrence
 
   // A term that's given as "cart.line_item" is meant to span two names.
   if not is_as_given and straddles_identifiers(text, span, gaps) { return none }
+
+  // One word has no separator to lose.
+  reading: numbers.Reading = if @breaks.is_empty() {
+    :as_given
+  } else {
+    @numbers.read(text[span.start..span.end])
+  }
+
+  if reading is :other_number { return none }
   Occurrence {
     start: span.start,
     end: span.end,
     phrase: @phrase,
     word_count: @breaks.size + 1,
     gaps,
+    joins_numbers: reading is :in_name,
   }
 }
 

@@ -21,6 +21,16 @@ test "digits are found run together where a letter of the term touches them, as 
   expect guesses(text, pairs, :prose) == [true]
 }
 
+test "digits that were given apart by an apostrophe aren't taken for one number either" {
+  pairs = [("size 5'10|size 5'10", "tall|tall")]
+  expect renamed("size 5'10, size 510, size510", pairs) == "tall, size 510, tall"
+}
+
+test "a number that isn't the term blocks no other" {
+  expect renamed("10 or 1.0", [("1.0|1.0", "2.0|2.0"), ("10|10", "11|11")], :prose) == "11 or 2.0"
+  expect renamed("Section 12", [("Section 1.2", "Annex"), ("section", "part")]) == "Part 12"
+}
+
 // What stands between each word and the next in the text. A term is given with signs or spaces.
 fn all_gaps(count: Int) -> List<List<Text>> {
   var all: List<List<Text>> = [[]]
