@@ -41,13 +41,19 @@ pub fn winners(found: [Occurrence], text_size: Size) -> List<Occurrence> {
 }
 
 // The winners were found, and none overlaps the next. An occurrence is only left behind for one
-// that overlaps it and is no weaker.
+// that overlaps it and is no weaker, and never for a shorter one inside it.
 pub spec fn are_winners(chosen: [Occurrence], found: [Occurrence]) -> Bool {
   (every winner in chosen { found.has(winner) })
     and (every at in 1..chosen.size { chosen[at - 1].end <= chosen[at].start })
     and every each in found {
-      any winner in chosen { covers(winner, each) }
+      any winner in chosen { covers(winner, each) and not lies_inside(winner, each) }
     }
+}
+
+spec fn lies_inside(inner: Occurrence, outer: Occurrence) -> Bool {
+  outer.start <= inner.start
+    and inner.end <= outer.end
+    and inner.end - inner.start < outer.end - outer.start
 }
 
 spec fn overlap(a: Occurrence, b: Occurrence) -> Bool { a.start < b.end and b.start < a.end }
