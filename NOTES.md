@@ -21,6 +21,7 @@
 14. Where I give no article, none is changed. Giving one makes no difference to any other change.
 15. With a syntax, every `\n`, `\r` and `\t` of a string stays as it was.
 16. A run of digits that touches no letter is never taken for digits that I gave apart.
+17. An occurrence never loses to a shorter one that lies inside it.
 
 ## Other rules
 Finding
@@ -36,6 +37,7 @@ Finding
 - A term isn't found across a space, dot or slash that parts two longer names, as in "first_line item" or "line.itemCount".
 - A term of several words is also found without its apostrophes, and identifiers are written without them.
 - In an overlap with equal words, the first occurrence wins, and then the longer. One that has lost blocks no other.
+- An occurrence counts as no more words than one that it lies inside. The outer one keeps its count, so "iPadOS app" loses to "app store page" whether or not "iPadOS" is renamed.
 - If "login" and "log in" are both renamed, the text "login" belongs to the first.
 
 Writing

@@ -2,17 +2,22 @@
 
 import ./search { Occurrence }
 
+// An occurrence, and how many words it counts as.
+data Contender { occurrence: Occurrence, word_count: Size }
+
 // Returns the winners in the order of the text. The term with more words wins, then the one that
 // begins first, and then the longer one. An occurrence that has lost doesn't block any other.
 pub fn winners(found: [Occurrence], text_size: Size) -> List<Occurrence> {
   proved require every each in found { each.end <= text_size }
   claim are_winners(result, found)
 
-  ranked = found.sorted_by(each => (-each.word_count, each.start, -each.end))
+  ranked = contenders(found)
+    .sorted_by(each => (-each.word_count, each.occurrence.start, -each.occurrence.end))
+    .map(each => each.occurrence)
   var is_taken = List.filled(text_size, false), chosen = List<Occurrence>()
   for rank, each in ranked {
     invariant every winner in chosen {
-      every later in ranked[rank..] { is_no_weaker(winner, later) }
+      every later in ranked[rank..] { is_no_weaker(winner, later, found) }
     }
 
     invariant every at in 0..text_size {
@@ -24,7 +29,7 @@ pub fn winners(found: [Occurrence], text_size: Size) -> List<Occurrence> {
     }
 
     invariant every done in ranked[..rank] {
-      any winner in chosen { covers(winner, done) }
+      any winner in chosen { covers(winner, done, found) }
     }
 
     if is_taken[each.start..each.end].has(true) { continue }
@@ -40,13 +45,34 @@ pub fn winners(found: [Occurrence], text_size: Size) -> List<Occurrence> {
   chosen
 }
 
+// A hump parts words in "iPadOS" but not in "iPadOS app". So an occurrence counts as no more words
+// than one that it lies inside, which then wins the tie.
+fn contenders(found: [Occurrence]) -> List<Contender> {
+  var counted = List<Contender>(), furthest_ends = Map<Size, Size>()
+  for each in found.sorted_by(each => (each.start, -each.end, -each.word_count)) {
+    // All those before it begin no later, so it lies inside any with fewer words that ends no
+    // sooner.
+    var word_count = each.word_count
+    for count, end in furthest_ends {
+      if each.end <= end { word_count = min(word_count, count) }
+    }
+
+    counted.push(Contender { occurrence: each, word_count })
+    furthest_ends[each.word_count] = max(each.end, furthest_ends.get(each.word_count) else 0)
+  }
+
+  counted
+}
+
 // The winners were found, and none overlaps the next. An occurrence is only left behind for one
 // that overlaps it and is no weaker, and never for a shorter one inside it.
 pub spec fn are_winners(chosen: [Occurrence], found: [Occurrence]) -> Bool {
   (every winner in chosen { found.has(winner) })
     and (every at in 1..chosen.size { chosen[at - 1].end <= chosen[at].start })
     and every each in found {
-      any winner in chosen { covers(winner, each) and not lies_inside(winner, each) }
+      any winner in chosen {
+        covers(winner, each, found) and not lies_inside(winner, each)
+      }
     }
 }
 
@@ -59,11 +85,23 @@ spec fn lies_inside(inner: Occurrence, outer: Occurrence) -> Bool {
 spec fn overlap(a: Occurrence, b: Occurrence) -> Bool { a.start < b.end and b.start < a.end }
 
 // A winner also covers itself.
-spec fn covers(winner: Occurrence, other: Occurrence) -> Bool {
-  overlap(winner, other) and is_no_weaker(winner, other)
+spec fn covers(winner: Occurrence, other: Occurrence, found: [Occurrence]) -> Bool {
+  overlap(winner, other) and is_no_weaker(winner, other, found)
 }
 
-spec fn is_no_weaker(a: Occurrence, b: Occurrence) -> Bool {
-  if a.word_count != b.word_count { return a.word_count > b.word_count }
+spec fn is_no_weaker(a: Occurrence, b: Occurrence, found: [Occurrence]) -> Bool {
+  if words_of(a, found) != words_of(b, found) { return words_of(a, found) > words_of(b, found) }
   if a.start != b.start { a.start < b.start } else { a.end >= b.end }
+}
+
+// The fewest words of an occurrence and those that it lies inside.
+spec fn words_of(each: Occurrence, found: [Occurrence]) -> Int {
+  claim result <= each.word_count
+  claim every outer in found { not lies_inside(each, outer) or result <= outer.word_count }
+  claim result == each.word_count
+    or any outer in found { lies_inside(each, outer) and result == outer.word_count }
+
+  last = found.last() else return each.word_count
+  fewest = words_of(each, found[..found.size - 1])
+  if lies_inside(each, last) { min(fewest, last.word_count) } else { fewest }
 }

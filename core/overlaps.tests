@@ -23,3 +23,12 @@ test "a loser blocks nothing" {
 test "occurrences that only touch all win" {
   expect winners_of([(4, 8, 2), (0, 4, 1), (8, 20, 1)]) == [(0, 4, 1), (4, 8, 2), (8, 20, 1)]
 }
+
+test "one that holds another wins, whatever their counts of words" {
+  expect winners_of([each((0, 6, 3), (2, 6, 3), (4, 10, 3)), (0, 10, 2)]) == [(0, 10, 2)]
+  expect winners_of([(2, 4, 3), (2, 8, 4), (0, 8, 1)]) == [(0, 8, 1)]
+}
+
+test "it gains nothing against a third, and blocks nothing if it loses to that" {
+  expect winners_of([(0, 6, 3), (0, 10, 2), (7, 20, 3)]) == [(0, 6, 3), (7, 20, 3)]
+}
