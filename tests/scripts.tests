@@ -1,6 +1,10 @@
 // Chinese, Japanese and Thai put no space around a term.
 
-import ./helpers { renamed }
+import random
+
+import rename { Convention, Renamer, Syntax }
+
+import ./helpers { draw_surroundings, renamed, renaming }
 
 const sql_server = ("SQL Server|SQL Server", "MySQL|MySQL")
 
@@ -19,4 +23,32 @@ test "in a syntax's code, such a letter is still part of the name" {
     :snake_case,
     :hash,
   ) == "获取GuineaPig()  # これはMySQLです"
+}
+
+const occurrences: List<Text> = [
+  "cat", "Cat", "CATS", "URL", "GitHub", "SQL Server", "sql server", "Line Item", "LineItem",
+  "Line.Item", "LINE_ITEM", "404 Page",
+]
+
+const places: List<(Text, Syntax?)> = [("%", none), ("x # %", :hash), ("'% '", :hash)]
+
+test "outside code, an occurrence beside a letter without case is read as if commas parted them" (
+  convention: Convention,
+  seed: u64,
+) {
+  var rng = random.new(seed)
+  to = ["order note", "MySQL", "New York", "e-mail"][rng.below(4)]
+  terms = ["cat", "URL", "GitHub", "SQL Server", "server", "line item", "404 page"]
+  renamer = Renamer.new(terms.map(from => renaming(from, to)))
+  for occurrence in occurrences {
+    letter = ["在", "は", "ー", "ที่", "א", "在\u{ad}"][rng.below(6)]
+    start = draw_surroundings(edit rng).replace("\n", "").replace("'", "")
+    (place, syntax) = places[rng.below(places.size)]
+    text = place.replace("%", "{start}{letter}{occurrence}{letter}")
+    parted = place.replace("%", "{start}{letter},{occurrence},{letter}")
+    result = renamer.apply(text, convention, syntax)
+    expected = renamer.apply(parted, convention, syntax)
+    expect (text, result.changes.map(change => (change.before, change.after, change.is_guess)))
+      == (text, expected.changes.map(change => (change.before, change.after, change.is_guess)))
+  }
 }
