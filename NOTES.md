@@ -51,7 +51,7 @@ Writing
 - Where an occurrence joins its words in several ways, its first separator joins all the new ones, so "lineItem_price" becomes "cart_row_cost". But one that's joined just as its term was given gets a new term with separators as that was given.
 - A lone word in code follows the convention that more of the text's names use. In a tie it's snake case, unless the new term was given with humps.
 - A flag is only known after a space or at the text's start, so `"--cat"` holds a lone word.
-- An occurrence that touches a letter is part of a name under any convention. A new term is parted from a word that a digit followed, so "show404Page" becomes "showErrorScreen" and "HTTP404" becomes "HTTP_MISS", unless the old words were run together. Nothing is put after it, so "sha256sum" becomes "blakesum".
+- An occurrence that touches a letter with case is part of a name under any convention. A new term is parted from a word that a digit followed, so "show404Page" becomes "showErrorScreen" and "HTTP404" becomes "HTTP_MISS", unless the old words were run together. Nothing is put after it, so "sha256sum" becomes "blakesum".
 - A hyphen doesn't make an occurrence with spaces part of a name, so with `:prose` "SQL Server-based" becomes "MySQL-based".
 - A name such as "GitHub" that's a lone word gives its first capital to the new term, as "Paris" does. One that begins as "iPhone" or "OAuth" does takes its case from the words around it, as an acronym does. Invisible characters, the encoding of accents and the shape of apostrophes don't change a spelling.
 - A lone word in prose is joined as the new term was given. README.md has the rule for a new term with humps, such as "MySQL". There an old acronym, as in "the URL", begins with a capital, but its style isn't all capitals unless the words around it are. One or two words in capitals beside it are taken for acronyms if an ordinary word comes next, as in "the REST API URL".
@@ -82,4 +82,4 @@ With a syntax
 - A string's sentence runs on past the code that it holds, so `f"{n} URLs"` doesn't begin with "URLs".
 - An escape such as `\n` isn't white space, but an escaped line break is. So it begins no sentence by itself.
 - A term that would hold an escape's letter, as "x41" would in `"\x41"`, isn't found there, and blocks no other.
-- In a comment or a string, a lone word that touches a letter, as "404" does in "http404", is written as code.
+- In a comment or a string, a lone word that touches a letter with case, as "404" does in "http404", is written as code.

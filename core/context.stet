@@ -57,7 +57,7 @@ pub fn Context.new(layout: Layout, found: Occurrence, convention: Convention) ->
     part: passage?.part,
     previous: neighbor_before(text[(passage?.start else 0)..found.start]),
     next,
-    has_hump_before: phrases.is_hump(text, found.start),
+    has_hump_before: search.has_hump_before(text, passage, found.start),
     has_hump_after: phrases.is_hump(text, found.end),
     has_minus_after: is_word_in_code and next.gap == "-" and words.first_kind(next.word) is :digit,
     setting: if convention is :prose { :prose } else { :unknown },

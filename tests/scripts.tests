@@ -25,6 +25,14 @@ test "in a syntax's code, such a letter is still part of the name" {
   ) == "获取GuineaPig()  # これはMySQLです"
 }
 
+test "an underscore, or a letter with case, still makes a name" {
+  expect renamed(
+    "我_SQL Server, 我在CatName, 猫Food",
+    [sql_server, ("cat", "big dog"), ("猫", "old owl")],
+    :prose,
+  ) == "我_SQL Server, 我在BigDogName, oldOwlFood"
+}
+
 const occurrences: List<Text> = [
   "cat", "Cat", "CATS", "URL", "GitHub", "SQL Server", "sql server", "Line Item", "LineItem",
   "Line.Item", "LINE_ITEM", "404 Page",
