@@ -1,6 +1,10 @@
 // With a syntax, a string's \' is an apostrophe.
 
-import ./helpers { renamed }
+import random
+
+import rename { Convention, Renamed, Renamer, Syntax }
+
+import ./helpers { renamed, renaming }
 
 test "an escaped apostrophe doesn't split a word" {
   pairs = [("won|won", "yen|yen"), ("clock", "timer")]
@@ -16,4 +20,38 @@ test "a term is found across one, and its backslash goes with it" {
 test "one that's beside a term stays" {
   expect renamed(`f('The cat\'s bowl is \'cat\'')`, [("cat", "dog")], :camel_case, :slash)
     == `f('The dog\'s bowl is \'dog\'')`
+}
+
+const pieces: List<Text> =
+  "won't|WON'T|Don't|o'clock|O'Brien|buyer's row|Buyer's|cats'|'tis|URL|URL|a|'|'|s|t|o|n".split(
+    '|'
+  ).map(piece => Text(piece)) + [" ", " ", " ", " ", "_", "\u{ad}", "\u{301}", `\\`, `\n`]
+
+const terms: List<Text> = [
+  "won", "clock", "s", "t", "o'clock", "O'Brien", "buyer", "buyer's row", "cats'", "'tis", "URL",
+]
+
+fn unescaped(text: Str) -> Text { text.replace(`\'`, "'") }
+
+test "in any string, an escaped apostrophe is read as a plain one is" (
+  syntax: Syntax,
+  convention: Convention,
+  seed: u64,
+) {
+  var rng = random.new(seed)
+  to = ["old owl", "owl's nest", "MySQL", "O'Brien Inn", "buyer's_row"][rng.below(5)]
+  renamer = Renamer.new(terms.map(from => renaming("{from}|{from}", "{to}|{to}", :an)))
+  for _ in 0..20 {
+    inside = List.filled_by(8, _ => pieces[rng.below(pieces.size)]).join("")
+    plain = renamer.apply("\"{inside}\"", convention, syntax).changes
+    for quote in ["'", "\""] {
+      text = quote + inside.replace("'", `\'`) + quote
+      changes = renamer.apply(text, convention, syntax).changes
+      expect (
+        text,
+        changes.map(each => (unescaped(each.before), unescaped(each.after), each.is_guess)),
+      ) == (text, plain.map(each => (each.before, each.after, each.is_guess)))
+      expect changes.all(each => each.before.count("'") == each.before.count(`\`))
+    }
+  }
 }
