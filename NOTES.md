@@ -75,7 +75,7 @@ With a syntax
 - A quote that opens or closes a string is no apostrophe, so `f's3_key'` holds "S3". The name before it, such as `f`, is code.
 - The signs that open and close a comment, a string or its code are never part of a term, so the comment `#todo` holds no "#todo".
 - Those signs count as white space before an article, so `#a message` has one on any line of a comment.
-- A new term's quote gets a backslash in a string that three of its kind opened, too. An occurrence that's already the new term isn't changed just to add one.
+- A new term's quote gets a backslash in a string that three of its kind opened, too. An occurrence that's already the new term isn't changed just to add or drop one.
 - A comment fills a line if only white space and invisible characters are beside it. A run of `/* … */` lines is one comment too, but a `//` line isn't joined to one, since a change across them could drop the `*/`.
 - In code, a hyphen parts two names even if I gave the term with it, and a new term's hyphens are never written. A dot or a slash only joins the two words that I gave it between, in any spelling of the term.
 - "The text's names" are those of the whole text, with its comments, its strings and any part that's left alone.

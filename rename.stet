@@ -371,9 +371,10 @@ fn Rule.rewrite(self, found: Occurrence, document: Document) -> Rewrite {
   written = inferred.style.write(@to)
 
   // What's already there is safe as it stands, as the quote of '''buyer's row''' is.
-  is_there = written == document.layout.text[found.start..found.end]
+  before = document.layout.text[found.start..found.end]
+  is_there = written == before or written == document.layout.unescaped(found.start, found.end)
   Rewrite {
-    after: if is_there { written } else { document.layout.escape(written, found.start, found.end) },
+    after: if is_there { before } else { document.layout.escape(written, found.start, found.end) },
     is_guess: inferred.is_guess or not @is_number_known,
     is_shouted: inferred.is_shouted,
   }

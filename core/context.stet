@@ -15,18 +15,18 @@ import ./words
 // text past that word.
 data Neighbor { word: Str, gap: Text, beyond: Str }
 
-fn neighbor_before(text: Str) -> Neighbor {
+fn neighbor_before(text: Str, is_string: Bool = false) -> Neighbor {
   // Marks that come right after the word are its own accents.
   outside = unicode.split_suffix_where(text, is_outside_words).1
   gap = unicode.split_prefix_where(outside, c => words.kind_of(c) is :mark | :invisible).1
   rest = unicode.split_suffix_where(text.trim_suffix(gap), words.is_invisible).0
-  word = words.last_piece(rest)
+  word = words.last_piece(rest, is_string)
   Neighbor { word, gap: words.visible(gap), beyond: rest.trim_suffix(word) }
 }
 
-fn neighbor_after(text: Str) -> Neighbor {
+fn neighbor_after(text: Str, is_string: Bool) -> Neighbor {
   (gap, rest) = unicode.split_prefix_where(text, is_outside_words)
-  word = words.first_piece(rest)
+  word = words.first_piece(rest, is_string)
   Neighbor { word, gap: words.visible(gap), beyond: rest.trim_prefix(word) }
 }
 
@@ -51,11 +51,12 @@ pub fn Context.new(layout: Layout, found: Occurrence, convention: Convention) ->
 
   text = layout.bare[..]
   passage = layout.passage_of(found.start, found.end)
-  next = neighbor_after(text[found.end..(passage?.end else text.size)])
+  is_string = passage?.part is some(:string)
+  next = neighbor_after(text[found.end..(passage?.end else text.size)], is_string)
   is_word_in_code = convention.is_code() and found.gaps.is_empty()
   var context = Context {
     part: passage?.part,
-    previous: neighbor_before(text[(passage?.start else 0)..found.start]),
+    previous: neighbor_before(text[(passage?.start else 0)..found.start], is_string),
     next,
     has_hump_before: search.has_hump_before(text, passage, found.start),
     has_hump_after: phrases.is_hump(text, found.end),
@@ -169,7 +170,11 @@ fn Neighbor.case(self, join: Join) -> Case? {
 
 // Returns the case of the prose before the occurrence and after it.
 pub fn Context.prose_cases(self) -> (Case?, Case?) {
-  (@previous.prose_case(neighbor_before), @next.prose_case(neighbor_after))
+  is_string = @part is some(:string)
+  (
+    @previous.prose_case(text => neighbor_before(text, is_string)),
+    @next.prose_case(text => neighbor_after(text, is_string)),
+  )
 }
 
 // More words in capitals than this are taken for shouting, whatever comes past them.

@@ -16,18 +16,18 @@ import ./words
 // What's visible of an occurrence, cut where the text shows the breaks between its words.
 type Sample { parts: List<Text>, gaps: List<Text> } where parts.size == gaps.size + 1
 
-fn Sample.new(text: Str, found: Occurrence) -> Sample {
-  proved require found.is_in(text)
+fn Sample.new(layout: Layout, found: Occurrence) -> Sample {
+  proved require found.is_in(layout.text)
   claim result.gaps.size == found.gaps.size
 
   var parts = List<Text>(), gaps = List<Text>(), start = found.start
   for gap in found.gaps {
-    parts.push(words.visible(text[start..gap.start]))
-    gaps.push(words.visible(text[gap.start..gap.end]))
+    parts.push(words.visible(layout.unescaped(start, gap.start)))
+    gaps.push(words.visible(layout.text[gap.start..gap.end]))
     start = gap.end
   }
 
-  parts.push(words.visible(text[start..found.end]))
+  parts.push(words.visible(layout.unescaped(start, found.end)))
   Sample { parts, gaps }
 }
 
@@ -58,7 +58,7 @@ pub fn infer(
 ) -> Inferred {
   proved require found.is_in(document.layout.text), found.word_count == from.words.size
 
-  sample = Sample.new(document.layout.text, found)
+  sample = Sample.new(document.layout, found)
   context = Context.new(document.layout, found, document.convention)
   whole = document.layout.text[found.start..found.end]
   is_name = spellings.any(spelling => sample.is_lone_name(spelling, context))

@@ -57,14 +57,65 @@ pub fn Layout.is_unbroken(self, start: Size, end: Size) -> Bool {
   @outline is none or @passage_of(start, end) is not none
 }
 
+fn Layout.is_in_string(self, start: Size, end: Size) -> Bool {
+  @passage_of(start, end)?.part is some(:string)
+}
+
+// Whether a piece of the bare text begins or ends here. A string's \' counts as an apostrophe.
+pub fn Layout.is_edge(self, at: Size) -> Bool {
+  claim if result { words.is_edge(@bare, at) }
+  claim if wholeness.is_between_words(@bare, at) and not @is_at_escaped_apostrophe(at) { result }
+
+  words.is_edge(@bare, at)
+    and not (@outline is not none
+      and at < @bare.size
+      and words.is_joined_by_escape(@bare, at)
+      and @is_in_string(at, at + 1))
+}
+
+spec fn Layout.is_at_escaped_apostrophe(self, at: Size) -> Bool {
+  @has_syntax() and at <= @bare.size and @bare.bytes[at..].starts_with(`\'`)
+}
+
+// Returns the first edge after `start`.
+pub fn Layout.piece_end(self, start: Size) -> Size {
+  require start < @bare.size
+  claim start < result <= @bare.size and @bare.is_boundary(result)
+  claim not wholeness.is_inside_word(@bare, result)
+  claim every at in start + 1..result { not @is_edge(at) }
+
+  for at in start + 1..@bare.size {
+    if @is_edge(at) { return at }
+  }
+
+  @bare.size
+}
+
+// Returns what this piece is compared by. It only holds a \' if that's an apostrophe.
+pub fn Layout.key_of(self, start: Size, end: Size) -> Text {
+  proved require start <= end, @bare.is_boundary(start), @bare.is_boundary(end)
+
+  piece = @bare[start..end]
+  if piece.has('\\') { words.key_of(piece.replace(`\'`, "'")) } else { words.key_of(piece) }
+}
+
+// Returns these bytes, with a plain apostrophe for each \' of a string.
+pub fn Layout.unescaped(self, start: Size, end: Size) -> Text {
+  proved require start <= end, @text.is_boundary(start), @text.is_boundary(end)
+
+  written = @text[start..end]
+  if written.has('\\') and @is_in_string(start, end) { written.replace(`\'`, "'") } else { written }
+}
+
 // Whether this piece is only the letter of a string's escape, as in "\d".
 pub fn Layout.is_escape_letter(self, start: Size, end: Size) -> Bool {
   proved require start <= end, @bare.is_boundary(start), @bare.is_boundary(end)
   claim @has_syntax() or not result
 
-  words.is_escaped(@bare, start)
+  // A long run of backslashes is only counted from the letter after it.
+  @is_in_string(start, end)
     and casing.only_kind(@bare[start..end]) is some(:lower | :upper | :caseless)
-    and @passage_of(start, end)?.part is some(:string)
+    and words.is_escaped(@bare, start)
 }
 
 // Returns what to write in place of these bytes, so that it doesn't close a string that holds them.

@@ -144,11 +144,11 @@ pub fn Index.find_all(self, layout: Layout) -> List<Occurrence> {
   var found = List<Occurrence>(), start: Size = 0
   while start < text.size {
     invariant every at in 0..start {
-      if words.is_edge(text, at) { @finds_word(found, layout, at) }
+      if layout.is_edge(at) { @finds_word(found, layout, at) }
     }
 
     found.append(@find_at(layout, start))
-    start = words.piece_end(text, start)
+    start = layout.piece_end(start)
   }
 
   // Both ends are whole in the bare text, so they are in the original.
@@ -163,7 +163,7 @@ pub fn Index.find_all(self, layout: Layout) -> List<Occurrence> {
 // Every word of the text that's a phrase of one word has been found.
 pub spec fn Index.finds_words(self, found: [Occurrence], layout: Layout) -> Bool {
   every at in 0..layout.bare.size {
-    if words.is_edge(layout.bare, at) { @finds_word(found, layout, at) }
+    if layout.is_edge(at) { @finds_word(found, layout, at) }
   }
 }
 
@@ -171,8 +171,8 @@ pub spec fn Index.finds_words(self, found: [Occurrence], layout: Layout) -> Bool
 spec fn Index.finds_word(self, found: [Occurrence], layout: Layout, start: Size) -> Bool {
   text = layout.bare
   if start >= text.size or not text.is_boundary(start) { return true }
-  end = words.piece_end(text, start)
-  key = words.key_of(text[start..end])
+  end = layout.piece_end(start)
+  key = layout.key_of(start, end)
   is_phrase = any phrase in @phrases {
     phrase.words.size == 1 and words.key_of(phrase.words[0]) == key
   }
@@ -207,8 +207,8 @@ fn Index.find_at(self, layout: Layout, start: Size) -> List<Occurrence> {
       @finds_word(found, layout, start)
     }
 
-    end = words.piece_end(text, at)
-    piece = words.key_of(text[at..end])
+    end = layout.piece_end(at)
+    piece = layout.key_of(at, end)
     key.add(piece)
     candidates = @spellings[@spellings.partition_point(spelling => spelling.key < key)..]
     if piece.is_empty() or candidates.is_empty() or not candidates[0].key.starts_with(key) { break }

@@ -131,6 +131,23 @@ pub fn is_edge(text: Str, at: Size) -> Bool {
   }
 }
 
+// In a string, \' is an apostrophe. Returns whether that takes away an edge that's here otherwise.
+pub fn is_joined_by_escape(text: Str, at: Size) -> Bool {
+  proved require text.is_boundary(at)
+
+  before = text[..at]
+  after = text[at..]
+  if after.starts_with("'") and is_escaped(text, at) { return true }
+  var left = before, right = after
+  if next_visible(edit right) is some('\\') and right.strip_prefix("'") is some(ending) {
+    return is_one_word(before, ending)
+  }
+
+  next_visible_back(edit left) is some('\'')
+    and left.strip_suffix("\\") is some(stem)
+    and (is_one_word(stem, after) or is_contraction(stem, after))
+}
+
 // Removes the first character that isn't invisible, and returns it.
 fn next_visible(edit text: Str) -> Char? {
   claim if char_at(old text, 0) is some(c) and is_mark(c) { result == c }
@@ -173,27 +190,17 @@ fn strip_letters(text: Str, small_letters: Str) -> Str? {
   if starts_with_mark(rest) { none } else { rest }
 }
 
-// Returns the first edge after `start`.
-pub fn piece_end(text: Str, start: Size) -> Size {
-  require start < text.size
-  claim start < result <= text.size and text.is_boundary(result)
-  claim not is_inside_word(text, result)
-  claim every at in start + 1..result { not is_edge(text, at) }
-
-  for at in start + 1..text.size {
-    if is_edge(text, at) { return at }
+pub fn first_piece(text: Str, is_string: Bool = false) -> Str {
+  for at in 1..text.size {
+    if is_edge(text, at) and not (is_string and is_joined_by_escape(text, at)) { return text[..at] }
   }
 
-  text.size
+  text
 }
 
-pub fn first_piece(text: Str) -> Str {
-  if text.is_empty() { text } else { text[..piece_end(text, 0)] }
-}
-
-pub fn last_piece(text: Str) -> Str {
+pub fn last_piece(text: Str, is_string: Bool = false) -> Str {
   for at in reverse 0..text.size {
-    if is_edge(text, at) { return text[at..] }
+    if is_edge(text, at) and not (is_string and is_joined_by_escape(text, at)) { return text[at..] }
   }
 
   text

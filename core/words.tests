@@ -1,8 +1,8 @@
 // Returns the text with a bar at each edge inside it.
 fn marked(text: Str) -> Text {
   var pieces = List<Text>(), at: Size = 0
-  while at < text.size {
-    end = piece_end(text, at)
+  for end in 1..=text.size {
+    if not is_edge(text, end) { continue }
     pieces.push(text[at..end])
     at = end
   }

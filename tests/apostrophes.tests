@@ -22,6 +22,18 @@ test "one that's beside a term stays" {
     == `f('The dog\'s bowl is \'dog\'')`
 }
 
+test "outside a string, or after an escaped backslash, an apostrophe isn't escaped" {
+  pairs = [("won", "yen"), ("'tis", "it is")]
+  expect renamed(`'won\'t'`, pairs) == `'yen\'t'`
+  expect renamed(`# won\'t`, pairs, syntax: :hash) == `# yen\'t`
+  expect renamed(`"won\\'t \\'tis"`, pairs, syntax: :hash) == `"yen\\'t \\it is"`
+}
+
+test "the word beside an acronym is read with its escaped apostrophe" {
+  expect renamed(`'DON\'T URL', 'URL ISN\'T set'`, [("URL", "link")], syntax: :hash)
+    == `'DON\'T LINK', 'Link ISN\'T set'`
+}
+
 const pieces: List<Text> =
   "won't|WON'T|Don't|o'clock|O'Brien|buyer's row|Buyer's|cats'|'tis|URL|URL|a|'|'|s|t|o|n".split(
     '|'

@@ -53,6 +53,12 @@ test "many comments and strings, side by side or one inside another" {
   expect renamed(text, [("cat", "dog")], syntax: syntax) == text.replace("cat", "dog")
 }
 
+test "a long run of escapes or invisible characters in a string" {
+  run = each(`\n`, `\\`, `\'`, `\d`, `n\'t`, `\\\'`, "\u{ad}").repeat(50_000)
+  expect renamed("'cat {run} cat'", [("cat", "dog"), ("d", "e"), (`\\x`, "y")], syntax: :hash)
+    == "'dog {run} dog'"
+}
+
 test "many articles, on one line or on many" {
   piece = each("a cat ", "A cat. ", "a\n# cat ", "a\rcat ")
   text = "# {piece.repeat(20_000)}"

@@ -129,6 +129,11 @@ test "only an escape's first letter is safe, and a new word after a backslash ma
     == `"\xGG App\note"`
 }
 
+test "a term that's given with an escaped apostrophe isn't found in a string" {
+  text = `'One buyer\'s row'`
+  expect renamed(text, [(`buyer\'s row`, "line item")], syntax: :hash) == text
+}
+
 test "with a syntax, a quote in a regular expression or a format opens a string" {
   pairs = [("cat", "guinea pig")]
   expect renamed(`/"/.test(a, cat)`, pairs, :camel_case, :slash) == `/"/.test(a, guinea pig)`
