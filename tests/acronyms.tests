@@ -81,3 +81,13 @@ test "one or two acronyms beside another make no difference, in a sentence or in
   changes = rename.all(text, [renaming("URL", "web link")]).changes
   expect (text, changes.map(change => change.after)) == (text, [expected])
 }
+
+test "a one-letter word before an acronym doesn't hide the capitals before it" {
+  (before, after) = each(
+    ("PLEASE ENTER A URL", "PLEASE ENTER AN ADDRESS"),
+    ("A URL is a URL.", "An address is an address."),
+    ("Read the Plan A URL", "Read the Plan A address"),
+  )
+
+  expect rename.all(before, [renaming("URL", "address|addresses", :an)], :prose).text == after
+}
