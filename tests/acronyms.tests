@@ -91,3 +91,22 @@ test "a one-letter word before an acronym doesn't hide the capitals before it" {
 
   expect rename.all(before, [renaming("URL", "address|addresses", :an)], :prose).text == after
 }
+
+test "in any sentence, capitals count past one-letter words, and nothing else does" {
+  (start, is_shouted) = each(
+    ("PLEASE ENTER ", true),
+    ("so, SET ", true),
+    ("GO, ", false),
+    ("Enter ", false),
+    ("set the REST ", false),
+  )
+
+  end = each("", ".", " NOW", " Now", " now", " ID is set")
+  acronym = each("URL", "URLs", "S3")
+  renamer = rename.Renamer.new([renaming("URL", "web link"), renaming("S3", "blob store")])
+  expected = renamer.apply("{if is_shouted { start } else { "x, " }}{acronym}{end}", :prose)
+  for letters in ["A", "É", "I A", "A B C D"] {
+    text = "{start}{letters} {acronym}{end}"
+    expect (text, renamer.apply(text, :prose).changes[0].after) == (text, expected.changes[0].after)
+  }
+}
