@@ -58,6 +58,7 @@ Writing
 - A new word's own capitals, as in "API" or "GitHub issue", are kept in prose, and in an identifier only if the old term had an acronym there. A capital at the start of a word isn't its own, so "Python script" may become "python script", except where README.md says that every capital is kept.
 - A capital that was given as a one-letter first word gives no capital in code, or in a longer hyphenated name, even where a sentence could start: "T-shirt-size" becomes "top-size".
 - A term that's only one letter takes its case from the words around it when the text has a capital.
+- Words in capitals still count if one-letter capitals stand between them and an acronym, as in "PLEASE ENTER A URL". A title's words don't, as in "Enter A URL Here", and nor do any before a term that's only one letter.
 - An acronym that ends a title doesn't get the title's case.
 - Small words such as "of" stay small inside a title, unless they were given with a capital that's kept.
 - A line break inside an occurrence is kept in place of a space of the new term as it's written, and goes if there's none. So "cart_row" and "e-mail_id" keep it, and "row", "e-mail" and "Node.js" don't.

@@ -43,6 +43,7 @@ pub type Context {
   has_hump_before: Bool,
   has_hump_after: Bool,
   has_minus_after: Bool,  // As "count-1" has in code.
+  is_only_letters: Bool,  // Whether each word of the occurrence is one capital.
   setting: Setting,
 }
 
@@ -61,6 +62,7 @@ pub fn Context.new(layout: Layout, found: Occurrence, convention: Convention) ->
     has_hump_before: search.has_hump_before(text, passage, found.start),
     has_hump_after: phrases.is_hump(text, found.end),
     has_minus_after: is_word_in_code and next.gap == "-" and words.first_kind(next.word) is :digit,
+    is_only_letters: text[found.start..found.end].split(' ').all(is_one_capital),
     setting: if convention is :prose { :prose } else { :unknown },
   }
 
@@ -171,11 +173,28 @@ fn Neighbor.case(self, join: Join) -> Case? {
 // Returns the case of the prose before the occurrence and after it.
 pub fn Context.prose_cases(self) -> (Case?, Case?) {
   is_string = @part is some(:string)
-  (
-    @previous.prose_case(text => neighbor_before(text, is_string)),
-    @next.prose_case(text => neighbor_after(text, is_string)),
-  )
+  before = @previous.prose_case(text => neighbor_before(text, is_string))
+  after = @next.prose_case(text => neighbor_after(text, is_string))
+  (if before is none and @follows_capitals_past_letters() { :upper } else { before }, after)
 }
+
+// The "A" of "PLEASE ENTER A URL" has no case to tell, but the words before it have.
+fn Context.follows_capitals_past_letters(self) -> Bool {
+  // Each of a long row of such occurrences would read all the rest.
+  if @is_only_letters { return false }
+
+  is_string = @part is some(:string)
+  var previous = @previous
+  while previous.gap == " " and is_one_capital(previous.word) {
+    decreases previous.beyond.size + previous.word.size
+
+    previous = neighbor_before(previous.beyond, is_string)
+  }
+
+  previous.prose_case(text => neighbor_before(text, is_string)) is some(:upper)
+}
+
+fn is_one_capital(word: Str) -> Bool { casing.only_kind(word) is some(:upper) }
 
 // More words in capitals than this are taken for shouting, whatever comes past them.
 const max_acronyms_in_a_row = 2

@@ -65,3 +65,8 @@ test "many articles, on one line or on many" {
   expect rename.all(text, [renaming("cat", "owl", :an)]).text
     == text.replace("cat", "owl").replace("a", "an").replace("A", "An")
 }
+
+test "a long row of one-letter words, which may be a term" {
+  (from, after) = each(("URL", "{"A ".repeat(20_000)}b"), ("A", "{"b ".repeat(20_000)}URL"))
+  expect renamed("{"A ".repeat(20_000)}URL", [(from, "b")]).lower_ascii() == after.lower_ascii()
+}

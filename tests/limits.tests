@@ -86,12 +86,11 @@ test "some articles are missed" {
     "a\tmessage, a\n\nmessage, a\\\nmessage",
     `[a message], "\na message", 'a message', //a message`,
     "send_a_message, sendAMessage",
-    "Note: A message, Send A Message, SET A MESSAGE_ID, SEND A URL",
+    "Note: A message, Send A Message, SET A MESSAGE_ID",
   )
 
-  renamings = [renaming("message", "order note", :an), renaming("URL", "address|addresses", :an)]
-  expect rename.all(text, renamings, :prose).text
-    == renamed(text, [("message", "order note"), ("URL", "address|addresses")], :prose)
+  expect rename.all(text, [renaming("message", "order note", :an)], :prose).text
+    == renamed(text, [("message", "order note")], :prose)
 }
 
 test "a letter that only looks like an article is changed" {
