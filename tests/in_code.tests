@@ -69,3 +69,14 @@ test "a new term is only written as it was given if that keeps it one name" {
 
   expect renamed("m_lineItem", [("m_lineItem", to)], syntax: :slash) == after
 }
+
+test "a change that writes a sign in a name is a guess" {
+  (to, after, is_guess) = each(
+    ("R&D team", "r&d_team_id = 1", true),
+    ("C#", "c#_id = 1", true),
+    ("guinea pig", "guinea_pig_id = 1", false),
+  )
+
+  expect renamed("dog_id = 1", [("dog", to)], :snake_case, :hash) == after
+  expect guesses("dog_id = 1", [("dog", to)], :snake_case, :hash) == [is_guess]
+}
