@@ -2,7 +2,7 @@
 
 import rename { Convention, Syntax }
 
-import ./helpers { guesses, renamed }
+import ./helpers { guesses, renamed, renaming }
 
 const message = ("message", "order note")
 
@@ -79,4 +79,24 @@ test "a change that writes a sign in a name is a guess" {
 
   expect renamed("dog_id = 1", [("dog", to)], :snake_case, :hash) == after
   expect guesses("dog_id = 1", [("dog", to)], :snake_case, :hash) == [is_guess]
+}
+
+// Whether the new terms of the next test leave this a name or a path.
+fn is_plain(written: Str) -> Bool {
+  written.chars.all(c => c is 'a'..='z' | 'A'..='Z' | '_' | '.' | '/' | 'é' | 'É' | '2' | '猫')
+}
+
+test "whatever a new term holds, a change is only a guess for it if it writes a sign in code" {
+  inside = each("& # + $ , : ( \" ' ’ ` \\ € 🐈 - _ . / é 2 猫".words().list())
+  to = each("a{inside}b", "my a{inside}b", "my.a{inside}b_c")
+  text = `dog, getDog, DOG_ID, m_dogId, f"{Dog}", "dog_id" # dog_id`
+  renamings = [renaming("dog", to), renaming("m_dogId", to)]
+  changes = rename.all(text, renamings, each(Convention.snake_case, :camel_case), :hash).changes
+  expect changes.size == 7
+  for change in changes {
+    expect (change.after, change.is_guess)
+      == (change.after, change.part is some(:code) and not is_plain(change.after))
+  }
+
+  expect guesses("dog_id", [("dog", to)], :snake_case) == [false]
 }
