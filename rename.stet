@@ -52,8 +52,8 @@ pub data Change {
   trailing: Text,
   renaming: Size,  // Its position in the list of renamings.
   number: Number,
-  // The text didn't settle the number or how to join the new words, the change may span two
-  // statements of code, or it takes one number for several.
+  // The text didn't settle the number or how to join the new words, or the change may span two
+  // statements of code, takes one number for several, or writes a sign such as "&" in code.
   is_guess: Bool,
   part: Part? = none,  // It's none without a syntax.
 }
@@ -373,9 +373,11 @@ fn Rule.rewrite(self, found: Occurrence, document: Document) -> Rewrite {
   // What's already there is safe as it stands, as the quote of '''buyer's row''' is.
   before = document.layout.text[found.start..found.end]
   is_there = written == before or written == document.layout.unescaped(found.start, found.end)
+  may_break_name = document.layout.passage_of(found.start, found.end)?.part is some(:code)
+    and written.chars.any(c => not words.is_in_name(c) and c is not '.' | '/')
   Rewrite {
     after: if is_there { before } else { document.layout.escape(written, found.start, found.end) },
-    is_guess: inferred.is_guess or not @is_number_known,
+    is_guess: inferred.is_guess or not @is_number_known or may_break_name,
     is_shouted: inferred.is_shouted,
   }
 }
