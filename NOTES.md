@@ -1,8 +1,7 @@
 # Notes
 
 ## Open questions
-- Should a quote be escaped in a raw string, where the backslash stays in the value? It is, as in any string, so `r'One line item'` becomes `r'One buyer\'s row'`.
-- Is an "a" or "an" still an article if it ends an occurrence of a term that's renamed to itself? It isn't, so renaming "plan a" to itself protects the "a" of "plan a message".
+None.
 
 ## Rules that must always hold
 1. Nothing in my text changes except what the preview shows, and all that it shows is done.
@@ -66,7 +65,7 @@ Writing
 
 Articles
 - An old term's article is ignored.
-- An "a" or "an" that's part of an occurrence goes with that occurrence, and is no article.
+- An "a" or "an" that's part of an occurrence goes with that occurrence, and is no article. So renaming "plan a" to itself protects the "a" of "plan a message".
 - Invisible characters around an article are ignored, and those inside it go with it. "aN" and an "a" with an accent aren't articles.
 - A style that joins words by humps isn't all capitals, so "A TASKQueue" becomes "An EVENTQueue".
 - "A" begins a sentence wherever a term would: with no word before it, after `.`, `!` or `?`, or at the start of a line that isn't only wrapped.

@@ -58,6 +58,23 @@ test "beside a space or a dot, a term's hump doesn't part two words" {
   expect renamed("cart_line_item", [("cart.lineItem", "row")]) == "cart_line_item"
 }
 
+test "the order of one term's spellings can decide what's found and changed" {
+  plain = ("St Louis", "Chicago")
+  dotted = ("St. Louis", "Chicago")
+  expect renamed("to St. Louis", [plain, dotted], :prose) == "to St. Louis"
+  expect renamed("to St. Louis", [dotted, plain], :prose) == "to Chicago"
+  expect renamed("the api", [("API", "API"), ("api", "API")], :prose) == "the api"
+  expect renamed("the api", [("api", "API"), ("API", "API")], :prose) == "the API"
+}
+
+test "an acronym's plural in es may be cut in two" {
+  expect renamed("send_text_messages", [("text message", "SMS|SMSes")]) == "send_sm_ses"
+}
+
+test "mixed capitals aren't copied word by word" {
+  expect renamed("LINE item, lineITEM", [("line item", "cart row")]) == "Cart row, cartRow"
+}
+
 test "capitals that end with a small s are the plural of one acronym" {
   expect renamed("savePDFAs", [("PDF", "file")]) == "savePDFAs"
 }
