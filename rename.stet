@@ -239,6 +239,9 @@ pub fn Renamer.apply(
   claim is_faithful(result, text)
   claim every change in result.changes { source.layout.is_whole(change.start, change.end) }
 
+  // A string's \n, \r and \t stay as they were.
+  claim every change in result.changes { source.layout.has_no_control(change.start, change.end) }
+
   // These lead from the text to its occurrences, to their winners, and to the changes. An article
   // is never changed without its occurrence, even if some parts are left alone.
   claim @index.finds_words(found, source.layout)

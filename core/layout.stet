@@ -35,6 +35,12 @@ pub spec fn Layout.masked(self) -> [u8] {
   })
 }
 
+// Whether these bytes hold neither the backslash nor the letter of a string's \n, \r or \t.
+pub spec fn Layout.has_no_control(self, start: Int, end: Int) -> Bool {
+  scanned = @outline else return true
+  scanned.has_no_control(start, end)
+}
+
 // Whether these bytes neither begin nor end inside a word.
 pub spec fn Layout.is_whole(self, start: Int, end: Int) -> Bool {
   wholeness.is_whole(@masked(), start, end)
@@ -53,6 +59,7 @@ pub fn Layout.passage_of(self, start: Size, end: Size) -> Passage? {
 // Whether these bytes cross no edge of a comment, a string or code, and hold no control escape.
 pub fn Layout.is_unbroken(self, start: Size, end: Size) -> Bool {
   claim result == (not @has_syntax() or @passage_of(start, end) is not none)
+  claim if result { @has_no_control(start, end) }
 
   @outline is none or @passage_of(start, end) is not none
 }

@@ -32,6 +32,7 @@ pub data Outline {
 // Whether its passages can be cut from the text, and its signs and escapes are there.
 pub spec fn Outline.is_of(self, text: [u8]) -> Bool {
   @is_nested()
+    and @skips_controls()
     and (every passage in @passages { passage.is_in(text) })
     and (every at in @signs { at < text.size and is_sign(text[at]) })
     and every at in @controls { is_control(text, at) }
@@ -48,6 +49,14 @@ spec fn Outline.is_nested(self) -> Bool {
   }
 }
 
+spec fn Outline.skips_controls(self) -> Bool {
+  every stretch in @stretches { @has_no_control(stretch.start, stretch.end) }
+}
+
+pub spec fn Outline.has_no_control(self, start: Int, end: Int) -> Bool {
+  every at in @controls { end <= at or at + 2 <= start }
+}
+
 pub spec fn Passage.is_in(self, text: [u8]) -> Bool {
   @opening <= @start
     and text.is_boundary(@opening)
@@ -61,7 +70,8 @@ pub spec fn is_sign(byte: u8) -> Bool { byte is '\'' | '"' | '`' | '#' | '/' | '
 
 // Returns none if these bytes cross an edge of a comment, a string or code.
 pub fn Outline.passage_of(self, start: Size, end: Size) -> Passage? {
-  proved require @is_nested()
+  proved require @is_nested(), @skips_controls()
+  claim if result is not none { @has_no_control(start, end) }
   claim if result is some(passage) { @passages.has(passage) and passage.holds(start, end) }
 
   stretch = try @stretches.get(@stretches.partition_point(each => each.end <= start))
@@ -102,7 +112,11 @@ type Scanner {
   claim every stretch in @outline.stretches { stretch.end <= @start }
   claim every passage in @outline.passages { passage.start <= @start }
   claim every string in @strings { string.passage < @outline.passages.size }
+  claim every at in @outline.controls { at + 2 <= @start }
   claim @line_filler is none or @outline.stretches.size > 0
+  claim @line_filler is none or every at in @outline.controls {
+    at + 2 <= @outline.stretches[@outline.stretches.size - 1].start
+  }
 
 // Whether it has read no further than this. No more braces are open than bytes have been read.
 spec fn Scanner.is_at(self, at: Int) -> Bool {

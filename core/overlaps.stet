@@ -14,6 +14,12 @@ pub fn winners(found: [Occurrence], text_size: Size) -> List<Occurrence> {
   ranked = contenders(found)
     .sorted_by(each => (-each.word_count, each.occurrence.start, -each.occurrence.end))
     .map(each => each.occurrence)
+  prove every each in found { ranked.has(each) }
+  prove every each in ranked { found.has(each) }
+  prove every a in found {
+    every b in found { not lies_inside(a, b) or not is_no_weaker(a, b, found) }
+  }
+
   var is_taken = List.filled(text_size, false), chosen = List<Occurrence>()
   for rank, each in ranked {
     invariant every winner in chosen {
@@ -48,20 +54,53 @@ pub fn winners(found: [Occurrence], text_size: Size) -> List<Occurrence> {
 // A hump parts words in "iPadOS" but not in "iPadOS app". So an occurrence counts as no more words
 // than one that it lies inside, which then wins the tie.
 fn contenders(found: [Occurrence]) -> List<Contender> {
+  claim every each in result {
+    found.has(each.occurrence) and each.word_count == words_of(each.occurrence, found)
+  }
+
+  claim every each in found {
+    any counted in result { counted.occurrence == each }
+  }
+
+  sorted = found.sorted_by(each => (each.start, -each.end, -each.word_count))
   var counted = List<Contender>(), furthest_ends = Map<Size, Size>()
-  for each in found.sorted_by(each => (each.start, -each.end, -each.word_count)) {
-    // All those before it begin no later, so it lies inside any with fewer words that ends no
-    // sooner.
-    var word_count = each.word_count
-    for count, end in furthest_ends {
-      if each.end <= end { word_count = min(word_count, count) }
+  for at, each in sorted {
+    invariant counted.size == at and every i, done in counted {
+      done.occurrence == sorted[i] and done.word_count == words_of(sorted[i], found)
     }
 
+    invariant every done in sorted[..at] {
+      furthest_ends.get(done.word_count) is some(end) and done.end <= end
+    }
+
+    invariant every count, end in furthest_ends {
+      any done in sorted[..at] { done.word_count == count and done.end == end }
+    }
+
+    // Those before it begin no later, so it lies inside any with fewer words that ends no sooner.
+    word_count = fewest_words(each, furthest_ends)
+    prove every outer in found { not lies_inside(each, outer) or sorted[..at].has(outer) }
+    prove word_count <= words_of(each, found)
+    prove word_count >= words_of(each, found)
     counted.push(Contender { occurrence: each, word_count })
     furthest_ends[each.word_count] = max(each.end, furthest_ends.get(each.word_count) else 0)
   }
 
   counted
+}
+
+// `furthest_ends` has, for each count of words, the furthest that an occurrence has reached.
+fn fewest_words(each: Occurrence, furthest_ends: Map<Size, Size>) -> Size {
+  claim result <= each.word_count
+  claim every count, end in furthest_ends { end < each.end or result <= count }
+  claim result == each.word_count or (furthest_ends.get(result) is some(end) and each.end <= end)
+
+  var fewest = each.word_count
+  for count, end in furthest_ends {
+    if each.end <= end { fewest = min(fewest, count) }
+  }
+
+  fewest
 }
 
 // The winners were found, and none overlaps the next. An occurrence is only left behind for one

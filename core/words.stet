@@ -134,6 +134,7 @@ pub fn is_edge(text: Str, at: Size) -> Bool {
 // In a string, \' is an apostrophe. Returns whether that takes away an edge that's here otherwise.
 pub fn is_joined_by_escape(text: Str, at: Size) -> Bool {
   proved require text.is_boundary(at)
+  claim if result and at < text.size and is_between_words(text, at) { text[at..].starts_with(`\'`) }
 
   before = text[..at]
   after = text[at..]
@@ -152,6 +153,7 @@ pub fn is_joined_by_escape(text: Str, at: Size) -> Bool {
 fn next_visible(edit text: Str) -> Char? {
   claim if char_at(old text, 0) is some(c) and is_mark(c) { result == c }
   claim if char_at(old text, 0) is some(c) and is_base(c) { result == c }
+  claim if (old text).starts_with("\\") { text == (old text)[1..] }
   claim if not (result is some(c) and is_mark(c)) { result == first_base(old text) }
 
   while text.next_char() is some(c) {
@@ -163,6 +165,7 @@ fn next_visible(edit text: Str) -> Char? {
 
 fn next_visible_back(edit text: Str) -> Char? {
   claim if char_at(old text, last_start(old text)) is some(c) and is_base(c) { result == c }
+  claim if (old text).size == 0 { result is none }
 
   while text.next_back() is some(c) {
     invariant text == old text
@@ -225,6 +228,8 @@ pub fn starts_word_after_acronym(text: Str) -> Bool {
 
 // Whether an apostrophe between these texts is in the middle of a word, as in "can't" or "o'clock".
 fn is_one_word(stem: Str, ending: Str) -> Bool {
+  claim if result { stem.size > 0 }
+
   var rest = stem
   match next_visible_back(edit rest) {
     some('n' | 'N') => starts_with_word(ending, "t")
