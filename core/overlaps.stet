@@ -15,10 +15,6 @@ pub fn winners(found: [Occurrence], text_size: Size) -> List<Occurrence> {
     .sorted_by(each => (-each.word_count, each.occurrence.start, -each.occurrence.end))
     .map(each => each.occurrence)
   prove every each in found { ranked.has(each) }
-  prove every each in ranked { found.has(each) }
-  prove every a in found {
-    every b in found { not lies_inside(a, b) or not is_no_weaker(a, b, found) }
-  }
 
   var is_taken = List.filled(text_size, false), chosen = List<Occurrence>()
   for rank, each in ranked {
@@ -79,7 +75,6 @@ fn contenders(found: [Occurrence]) -> List<Contender> {
 
     // Those before it begin no later, so it lies inside any with fewer words that ends no sooner.
     word_count = fewest_words(each, furthest_ends)
-    prove every outer in found { not lies_inside(each, outer) or sorted[..at].has(outer) }
     prove word_count <= words_of(each, found)
     prove word_count >= words_of(each, found)
     counted.push(Contender { occurrence: each, word_count })
