@@ -4,7 +4,7 @@ import random
 
 import rename { Convention, Renamed, Renamer, Syntax }
 
-import ./helpers { renamed, renaming }
+import ./helpers { guesses, renamed, renaming }
 
 test "an escaped apostrophe doesn't split a word" {
   pairs = [("won|won", "yen|yen"), ("clock", "timer")]
@@ -66,4 +66,30 @@ test "in any string, an escaped apostrophe is read as a plain one is" (
       expect changes.all(each => each.before.count("'") == each.before.count(`\`))
     }
   }
+}
+
+test "two terms with apostrophes can be swapped, escaped in a string and plain in a comment" {
+  text = `'The buyer\'s row, the seller\'s row'  # Buyer's row`
+  pairs = [("buyer's row", "seller's row"), ("seller's row", "buyer's row")]
+  expect renamed(text, pairs, :snake_case, :hash)
+    == `'The seller\'s row, the buyer\'s row'  # Seller's row`
+  expect guesses(text, pairs, :snake_case, :hash) == [false, false, false]
+}
+
+test "an article changes before a term with an escaped apostrophe" {
+  renamings = [renaming("buyer's row", "owner's note", :an)]
+  expect rename.all(`'Send a buyer\'s row\n'`, renamings, :camel_case, :slash).text
+    == `'Send an owner\'s note\n'`
+}
+
+test "capitals count past an article to a word with an escaped apostrophe" {
+  renamings = [renaming("URL", "address|addresses", :an)]
+  expect rename.all(`raise E('DON\'T SEND A URL')`, renamings, :snake_case, :hash).text
+    == `raise E('DON\'T SEND AN ADDRESS')`
+}
+
+test "the letter after an escaped apostrophe is no article" {
+  renamings = [renaming("message", "order note", :an)]
+  start = each(`o\'`, `x \'`, `Go. \'`)
+  expect rename.all("'{start}a message'", renamings, syntax: :hash).text == "'{start}a order note'"
 }

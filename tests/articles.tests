@@ -212,3 +212,12 @@ test "an old term's article causes no conflict" {
   ])
   expect renamer.apply("the error").text == "the fault"
 }
+
+test "an article and its term may both be wrapped in a comment" {
+  renamings = [renaming("line item", "order entry|order entries", :an)]
+  result =
+    rename.all("// Send a\r\n// line\r\n// item\r\nlineItem()", renamings, :camel_case, :slash)
+  expect result.text == "// Send an\r\n// order\r\n// entry\r\norderEntry()"
+  expect result.changes.map(change => (change.line, change.column, change.is_guess))
+    == [(1, 9, false), (2, 4, false), (4, 1, false)]
+}

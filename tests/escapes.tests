@@ -105,3 +105,12 @@ test "in any string, an escape is never changed, and what's around it is read as
       == (text, outcome(renamer.apply(with_signs, convention, syntax).changes))
   }
 }
+
+test "a variable is renamed between escapes that have its letter" {
+  renamer = Renamer.new([renaming("n", "count")])
+  text = `f"{n}\n{n}\t n"`
+  result = renamer.apply(text, :snake_case, :hash)
+  expect result.text == `f"{count}\n{count}\t count"`
+  expect result.changes.map(change => (change.line, change.column)) == [(1, 4), (1, 9), (1, 14)]
+  expect renamer.apply(text, :snake_case, :hash, [:string]).text == `f"{count}\n{count}\t n"`
+}

@@ -172,3 +172,25 @@ test "a string of one word is a key, and a name with no sign beside it is prose"
   expect renamed(text, [("cat", "guinea pig")], :camel_case, :slash)
     == `"GuineaPig", "SELECT guinea pig FROM log" // @param {string} guinea pig`
 }
+
+test "a number is read as a name" {
+  expect renamed("mask = 0xFF & x", [("x", "left")], :snake_case, :hash) == "mask = 0leftFF & left"
+}
+
+test "a new name may be taken already, or begin with a digit, and neither is a guess" {
+  pairs = [("message", "order note"), ("model", "3D model")]
+  text = "message = 1; order_note = 2"
+  expect renamed(text, pairs, :snake_case, :hash) == "order_note = 1; order_note = 2"
+  expect guesses(text, pairs, :snake_case, :hash) == [false]
+  expect renamed("let model", pairs, :camel_case, :slash) == "let 3dModel"
+  expect guesses("let model", pairs, :camel_case, :slash) == [false]
+}
+
+test "a version may lose its dot" {
+  pairs = [("Python 3.9|Python 3.9", "Python 3.12|Python 3.12")]
+  expect renamed("python-3.9.tar.gz", pairs) == "python-3-12.tar.gz"
+}
+
+test "an acronym isn't found before small letters" {
+  expect renamed("newAPIv2Client", [("API", "service")], :camel_case, :slash) == "newAPIv2Client"
+}
