@@ -5,6 +5,7 @@ import unicode
 import ./blanking
 import ./context
 import ./conventions { Convention }
+import ./escapes { Quoting }
 import ./layout { Layout }
 import ./search { Occurrence, Span }
 import ./wholeness { is_capital, is_caseless, is_digit, is_small }
@@ -46,7 +47,8 @@ pub fn correct(
   if is_code { return none }
 
   text = layout.bare[..]
-  span = try word_before(text, found.start)
+  quoting = layout.quoting_at(found.start)
+  span = try word_before(text, found.start, quoting)
   if layout.passage_of(span.start, span.end) != passage { return none }
 
   // Both ends are whole in the bare text, so they are in the original.
@@ -60,7 +62,7 @@ pub fn correct(
     (:an, "a") => "an"
     (:an, "A") if is_shouted => "AN"
     // Anywhere else it may be a name, as in "Plan A".
-    (:an, "A") if context.starts_sentence_after(before) => "An"
+    (:an, "A") if context.starts_sentence_after(before, quoting) => "An"
     else => return none
   }
 
@@ -70,7 +72,7 @@ pub fn correct(
 }
 
 // Returns the last word before this position, past any signs and white space.
-fn word_before(text: Str, at: Size) -> Span? {
+fn word_before(text: Str, at: Size, quoting: Quoting) -> Span? {
   proved require text.is_boundary(at)
   claim if result is some(span) {
     span.is_in(text)
@@ -81,8 +83,8 @@ fn word_before(text: Str, at: Size) -> Span? {
   claim if result is some(span) { has_no_word(text[span.end..at]) }
 
   end = unicode.split_suffix_where(text[..at], is_sign_or_space).0.size
-  start = end - words.last_piece(text[..end]).size
-  is_word = start < end and words.is_edge(text, start) and words.is_edge(text, end)
+  start = end - quoting.last_piece(text[..end]).size
+  is_word = start < end and quoting.is_edge(text, start) and quoting.is_edge(text, end)
   if is_word { Span { start, end } } else { none }
 }
 

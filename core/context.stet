@@ -4,6 +4,7 @@ import unicode
 
 import ./casing { Case }
 import ./conventions { Convention }
+import ./escapes { Quoting }
 import ./layout { Layout }
 import ./outline { Part, Passage }
 import ./phrases
@@ -13,21 +14,31 @@ import ./words
 
 // The nearest word on one side, which is empty if there's none, what's visible in between, and the
 // text past that word.
-data Neighbor { word: Str, gap: Text, beyond: Str }
+data Neighbor { word: Str, gap: Text, beyond: Str, side: Side, quoting: Quoting }
 
-fn neighbor_before(text: Str, is_string: Bool = false) -> Neighbor {
+type Side = before | after
+
+fn neighbor_before(text: Str, quoting: Quoting) -> Neighbor {
   // Marks that come right after the word are its own accents.
   outside = unicode.split_suffix_where(text, is_outside_words).1
   gap = unicode.split_prefix_where(outside, c => words.kind_of(c) is :mark | :invisible).1
   rest = unicode.split_suffix_where(text.trim_suffix(gap), words.is_invisible).0
-  word = words.last_piece(rest, is_string)
-  Neighbor { word, gap: words.visible(gap), beyond: rest.trim_suffix(word) }
+  word = quoting.last_piece(rest)
+  Neighbor { word, gap: words.visible(gap), beyond: rest.trim_suffix(word), side: :before, quoting }
 }
 
-fn neighbor_after(text: Str, is_string: Bool) -> Neighbor {
+fn neighbor_after(text: Str, quoting: Quoting) -> Neighbor {
   (gap, rest) = unicode.split_prefix_where(text, is_outside_words)
-  word = words.first_piece(rest, is_string)
-  Neighbor { word, gap: words.visible(gap), beyond: rest.trim_prefix(word) }
+  word = quoting.first_piece(rest)
+  Neighbor { word, gap: words.visible(gap), beyond: rest.trim_prefix(word), side: :after, quoting }
+}
+
+// Goes on to the next word on the same side.
+fn Neighbor.move_outward(edit self) {
+  self = match @side {
+    :before => neighbor_before(@beyond, @quoting)
+    :after => neighbor_after(@beyond, @quoting)
+  }
 }
 
 // A sign may have a mark, as many emoji do.
@@ -52,12 +63,12 @@ pub fn Context.new(layout: Layout, found: Occurrence, convention: Convention) ->
 
   text = layout.bare[..]
   passage = layout.passage_of(found.start, found.end)
-  is_string = passage?.part is some(:string)
-  next = neighbor_after(text[found.end..(passage?.end else text.size)], is_string)
+  quoting = layout.quoting_at(found.start)
+  next = neighbor_after(text[found.end..(passage?.end else text.size)], quoting)
   is_word_in_code = convention.is_code() and found.gaps.is_empty()
   var context = Context {
     part: passage?.part,
-    previous: neighbor_before(text[(passage?.start else 0)..found.start], is_string),
+    previous: neighbor_before(text[(passage?.start else 0)..found.start], quoting),
     next,
     has_hump_before: search.has_hump_before(text, passage, found.start),
     has_hump_after: phrases.is_hump(text, found.end),
@@ -150,7 +161,9 @@ fn Neighbor.is_adjacent_number(self) -> Bool {
 
 pub fn Context.starts_sentence(self) -> Bool { @previous.ends_sentence() }
 
-pub fn starts_sentence_after(text: Str) -> Bool { neighbor_before(text).ends_sentence() }
+pub fn starts_sentence_after(text: Str, quoting: Quoting) -> Bool {
+  neighbor_before(text, quoting).ends_sentence()
+}
 
 // A heading or a list's item counts as a sentence, but a line that's only wrapped doesn't.
 fn Neighbor.ends_sentence(self) -> Bool {
@@ -172,10 +185,11 @@ fn Neighbor.case(self, join: Join) -> Case? {
 
 // Returns the case of the prose before the occurrence and after it.
 pub fn Context.prose_cases(self) -> (Case?, Case?) {
-  is_string = @part is some(:string)
-  before = @previous.prose_case(text => neighbor_before(text, is_string))
-  after = @next.prose_case(text => neighbor_after(text, is_string))
-  (if before is none and @follows_capitals_past_letters() { :upper } else { before }, after)
+  before = @previous.prose_case()
+  (
+    if before is none and @follows_capitals_past_letters() { :upper } else { before },
+    @next.prose_case(),
+  )
 }
 
 // The "A" of "PLEASE ENTER A URL" has no case to tell, but the words before it have.
@@ -183,15 +197,14 @@ fn Context.follows_capitals_past_letters(self) -> Bool {
   // Each of a long row of such occurrences would read all the rest.
   if @is_only_letters { return false }
 
-  is_string = @part is some(:string)
-  var previous = @previous
+  var previous = copy @previous
   while previous.gap == " " and is_one_capital(previous.word) {
     decreases previous.beyond.size + previous.word.size
 
-    previous = neighbor_before(previous.beyond, is_string)
+    previous.move_outward()
   }
 
-  previous.prose_case(text => neighbor_before(text, is_string)) is some(:upper)
+  previous.prose_case() is some(:upper)
 }
 
 fn is_one_capital(word: Str) -> Bool { casing.only_kind(word) is some(:upper) }
@@ -200,13 +213,12 @@ fn is_one_capital(word: Str) -> Bool { casing.only_kind(word) is some(:upper) }
 const max_acronyms_in_a_row = 2
 
 // Words in capitals are only acronyms if the prose goes on without them, as in "the REST API URL".
-fn Neighbor.prose_case(self, outward: fn(Str) -> Neighbor) -> Case? {
-  var case = @case(:as_given), beyond = @beyond
+fn Neighbor.prose_case(self) -> Case? {
+  var case = @case(:as_given), outermost = copy self
   for _ in 0..max_acronyms_in_a_row {
     if case is not some(:upper) { break }
-    further = outward(beyond)
-    case = further.case(:as_given) else break
-    beyond = further.beyond
+    outermost.move_outward()
+    case = outermost.case(:as_given) else break
   }
 
   case

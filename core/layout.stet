@@ -2,6 +2,7 @@
 
 import ./blanking { is_blanked }
 import ./casing
+import ./escapes { Quoting }
 import ./outline { Outline, Passage, Syntax }
 import ./wholeness
 import ./words
@@ -9,7 +10,13 @@ import ./words
 // `bare` is the text with spaces for the signs that open and close its comments and strings. So a
 // quote isn't taken for an apostrophe, and the lines of one comment read as wrapped prose. It has
 // a second backslash for the letter of each control escape, which is then in no word.
-pub type Layout { pub readonly text: Str, pub readonly bare: Text, outline: Outline? }
+pub type Layout {
+  pub readonly text: Str,
+  pub readonly bare: Text,
+  outline: Outline?,
+  quotings: List<Quoting>,  // One for each byte, since the search asks at every one.
+}
+  claim @outline is not none or @quotings.is_empty()
   claim is_blanked(@bare, @masked())
   claim if @outline is some(scanned) { scanned.is_of(@text) }
 
@@ -17,12 +24,25 @@ pub fn Layout.new(text: Str, syntax: Syntax? = none) -> Layout {
   claim result.text == text and result.has_syntax() == (syntax is not none)
   claim if syntax is none { result.bare == text and result.masked() == text }
 
-  scanned = outline.scan(text, syntax else return Layout { text, bare: text, outline: none })
+  known = syntax else return Layout { text, bare: text, outline: none, quotings: [] }
+  scanned = outline.scan(text, known)
   var bare: Text = text
   for at in scanned.controls { bare.replace_range(at + 1, at + 2, "\\") }
   for at in scanned.signs { bare.replace_range(at, at + 1, " ") }
 
-  Layout { text, bare, outline: scanned }
+  Layout { text, bare, outline: scanned, quotings: quotings_of(text, scanned) }
+}
+
+fn quotings_of(text: Str, scanned: Outline) -> List<Quoting> {
+  proved require scanned.is_of(text)
+
+  var quotings = List.filled(text.size, Quoting.unquoted)
+  for stretch in scanned.stretches {
+    if scanned.passages[stretch.passage].part is not :string { continue }
+    for at in stretch.start..stretch.end { quotings[at] = :in_string }
+  }
+
+  quotings
 }
 
 pub spec fn Layout.has_syntax(self) -> Bool { @outline is not none }
@@ -46,7 +66,8 @@ pub spec fn Layout.is_whole(self, start: Int, end: Int) -> Bool {
   wholeness.is_whole(@masked(), start, end)
 }
 
-// Returns none if there's no syntax, or if these bytes cross an edge.
+// Returns none if there's no syntax, if these bytes cross an edge of a comment, a string or code,
+// or if they hold a byte of a string's \n, \r or \t.
 pub fn Layout.passage_of(self, start: Size, end: Size) -> Passage? {
   claim @has_syntax() or result is none
   claim if result is some(passage) {
@@ -64,20 +85,19 @@ pub fn Layout.is_unbroken(self, start: Size, end: Size) -> Bool {
   @outline is none or @passage_of(start, end) is not none
 }
 
-fn Layout.is_in_string(self, start: Size, end: Size) -> Bool {
-  @passage_of(start, end)?.part is some(:string)
+// Without a syntax, nothing is in a string. Nor is a string's code, or its \n, \r or \t.
+pub fn Layout.quoting_at(self, at: Size) -> Quoting {
+  claim @has_syntax() or result is :unquoted
+
+  @quotings.get(at) else :unquoted
 }
 
-// Whether a piece of the bare text begins or ends here. A string's \' counts as an apostrophe.
+// Whether a piece of the bare text begins or ends here.
 pub fn Layout.is_edge(self, at: Size) -> Bool {
   claim if result { words.is_edge(@bare, at) }
   claim if wholeness.is_between_words(@bare, at) and not @is_at_escaped_apostrophe(at) { result }
 
-  words.is_edge(@bare, at)
-    and not (@outline is not none
-      and at < @bare.size
-      and words.is_joined_by_escape(@bare, at)
-      and @is_in_string(at, at + 1))
+  @quoting_at(at).is_edge(@bare, at)
 }
 
 spec fn Layout.is_at_escaped_apostrophe(self, at: Size) -> Bool {
@@ -98,20 +118,18 @@ pub fn Layout.piece_end(self, start: Size) -> Size {
   @bare.size
 }
 
-// Returns what this piece is compared by. It only holds a \' if that's an apostrophe.
+// Returns what this piece is compared by.
 pub fn Layout.key_of(self, start: Size, end: Size) -> Text {
   proved require start <= end, @bare.is_boundary(start), @bare.is_boundary(end)
 
-  piece = @bare[start..end]
-  if piece.has('\\') { words.key_of(piece.replace(`\'`, "'")) } else { words.key_of(piece) }
+  @quoting_at(start).unescape(words.key_of(@bare[start..end]))
 }
 
-// Returns these bytes, with a plain apostrophe for each \' of a string.
+// Returns these bytes of one occurrence, with a plain apostrophe for each \' of a string.
 pub fn Layout.unescaped(self, start: Size, end: Size) -> Text {
   proved require start <= end, @text.is_boundary(start), @text.is_boundary(end)
 
-  written = @text[start..end]
-  if written.has('\\') and @is_in_string(start, end) { written.replace(`\'`, "'") } else { written }
+  @quoting_at(start).unescape(@text[start..end])
 }
 
 // Whether this piece is only the letter of a string's escape, as in "\d".
@@ -120,9 +138,9 @@ pub fn Layout.is_escape_letter(self, start: Size, end: Size) -> Bool {
   claim @has_syntax() or not result
 
   // A long run of backslashes is only counted from the letter after it.
-  @is_in_string(start, end)
+  @quoting_at(start) is :in_string
     and casing.only_kind(@bare[start..end]) is some(:lower | :upper | :caseless)
-    and words.is_escaped(@bare, start)
+    and escapes.is_escaped(@bare, start)
 }
 
 // Returns what to write in place of these bytes, so that it doesn't close a string that holds them.

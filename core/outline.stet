@@ -68,7 +68,8 @@ pub spec fn Passage.holds(self, start: Int, end: Int) -> Bool { @start <= start 
 
 pub spec fn is_sign(byte: u8) -> Bool { byte is '\'' | '"' | '`' | '#' | '/' | '*' }
 
-// Returns none if these bytes cross an edge of a comment, a string or code.
+// Returns none if these bytes cross an edge of a comment, a string or code, or hold a byte of a
+// string's \n, \r or \t.
 pub fn Outline.passage_of(self, start: Size, end: Size) -> Passage? {
   proved require @is_nested(), @skips_controls()
   claim if result is not none { @has_no_control(start, end) }

@@ -1,7 +1,8 @@
 // Says where words begin and end, in sentences and inside identifiers.
 //
 // An edge is a position that isn't inside a word. The text between two edges is a piece: a word, a
-// number, or one other character.
+// number, or one other character. A backslash is a sign like any other here, so to cut a text that
+// may be inside a string, use escapes.stet.
 
 import unicode
 
@@ -88,13 +89,6 @@ pub fn last_kind(text: Str) -> Kind {
 
 pub fn is_apostrophe(c: Char) -> Bool { c is '\'' | '’' }
 
-// Whether a backslash escapes what's at this position, if that's in a string.
-pub fn is_escaped(text: Str, at: Size) -> Bool {
-  proved require text.is_boundary(at)
-
-  unicode.split_suffix_where(text[..at], c => c == '\\').1.size % 2 == 1
-}
-
 pub fn is_invisible(c: Char) -> Bool { kind_of(c) is :invisible }
 
 pub fn is_in_name(c: Char) -> Bool { c == '_' or kind_of(c) is not :other }
@@ -131,26 +125,8 @@ pub fn is_edge(text: Str, at: Size) -> Bool {
   }
 }
 
-// In a string, \' is an apostrophe. Returns whether that takes away an edge that's here otherwise.
-pub fn is_joined_by_escape(text: Str, at: Size) -> Bool {
-  proved require text.is_boundary(at)
-  claim if result and at < text.size and is_between_words(text, at) { text[at..].starts_with(`\'`) }
-
-  before = text[..at]
-  after = text[at..]
-  if after.starts_with("'") and is_escaped(text, at) { return true }
-  var left = before, right = after
-  if next_visible(edit right) is some('\\') and right.strip_prefix("'") is some(ending) {
-    return is_one_word(before, ending)
-  }
-
-  next_visible_back(edit left) is some('\'')
-    and left.strip_suffix("\\") is some(stem)
-    and (is_one_word(stem, after) or is_contraction(stem, after))
-}
-
 // Removes the first character that isn't invisible, and returns it.
-fn next_visible(edit text: Str) -> Char? {
+pub fn next_visible(edit text: Str) -> Char? {
   claim if char_at(old text, 0) is some(c) and is_mark(c) { result == c }
   claim if char_at(old text, 0) is some(c) and is_base(c) { result == c }
   claim if (old text).starts_with("\\") { text == (old text)[1..] }
@@ -163,7 +139,7 @@ fn next_visible(edit text: Str) -> Char? {
   none
 }
 
-fn next_visible_back(edit text: Str) -> Char? {
+pub fn next_visible_back(edit text: Str) -> Char? {
   claim if char_at(old text, last_start(old text)) is some(c) and is_base(c) { result == c }
   claim if (old text).size == 0 { result is none }
 
@@ -193,22 +169,6 @@ fn strip_letters(text: Str, small_letters: Str) -> Str? {
   if starts_with_mark(rest) { none } else { rest }
 }
 
-pub fn first_piece(text: Str, is_string: Bool = false) -> Str {
-  for at in 1..text.size {
-    if is_edge(text, at) and not (is_string and is_joined_by_escape(text, at)) { return text[..at] }
-  }
-
-  text
-}
-
-pub fn last_piece(text: Str, is_string: Bool = false) -> Str {
-  for at in reverse 0..text.size {
-    if is_edge(text, at) and not (is_string and is_joined_by_escape(text, at)) { return text[at..] }
-  }
-
-  text
-}
-
 // In "HTTPServer" the last capital begins a word, but in "URLs" it doesn't.
 pub fn starts_word_after_acronym(text: Str) -> Bool {
   claim if result { first_base(after_base(text)) is some(c) and is_small(c) }
@@ -227,7 +187,7 @@ pub fn starts_word_after_acronym(text: Str) -> Bool {
 }
 
 // Whether an apostrophe between these texts is in the middle of a word, as in "can't" or "o'clock".
-fn is_one_word(stem: Str, ending: Str) -> Bool {
+pub fn is_one_word(stem: Str, ending: Str) -> Bool {
   claim if result { stem.size > 0 }
 
   var rest = stem
@@ -242,7 +202,7 @@ const contractions: List<Text> = ["s", "d", "m", "ll", "re", "ve"]
 
 // The "cat" of "cat's" is a word, but its "s" isn't. Other letters may follow a quote, as in
 // f'cat'.
-fn is_contraction(stem: Str, ending: Str) -> Bool {
+pub fn is_contraction(stem: Str, ending: Str) -> Bool {
   last_kind(stem) is not :other and contractions.any(word => starts_with_word(ending, word))
 }
 
