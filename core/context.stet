@@ -6,6 +6,7 @@ import ./casing { Case }
 import ./conventions { Convention }
 import ./escapes { Quoting }
 import ./layout { Layout }
+import ./lines
 import ./outline { Part, Passage }
 import ./phrases
 import ./search { Occurrence }
@@ -167,7 +168,7 @@ pub fn starts_sentence_after(text: Str, quoting: Quoting) -> Bool {
 
 // A heading or a list's item counts as a sentence, but a line that's only wrapped doesn't.
 fn Neighbor.ends_sentence(self) -> Bool {
-  starts_line = @gap.chars.any(search.is_line_break) and not search.can_join(@gap.trim_prefix(","))
+  starts_line = lines.has_line_break(@gap) and not search.can_join(@gap.trim_prefix(","))
   @word.is_empty() or starts_line or @gap.chars.any(c => c is '.' | '!' | '?')
 }
 

@@ -2,7 +2,7 @@
 
 import unicode
 
-import ./search
+import ./lines { is_line_break }
 
 // How many characters of its line are shown on each side of a change. Showing all of it would make
 // the preview of a minified file quadratic in size.
@@ -63,11 +63,7 @@ pub fn leading(before: Str) -> Str {
   var rest = before
   for _ in 0..width {
     var shorter = rest
-    if shorter.next_back() is some(c) and not search.is_line_break(c) {
-      rest = shorter
-    } else {
-      break
-    }
+    if shorter.next_back() is some(c) and not is_line_break(c) { rest = shorter } else { break }
   }
 
   before[rest.size..]
@@ -77,13 +73,13 @@ pub fn leading(before: Str) -> Str {
 pub fn trailing(after: Str) -> Str {
   claim after.starts_with(result)
 
-  unicode.split_prefix_where(after.first_chars(width), c => not search.is_line_break(c)).0
+  unicode.split_prefix_where(after.first_chars(width), c => not is_line_break(c)).0
 }
 
 // Keeps a text on one line, and keeps it from sending commands to a terminal.
 pub fn printable(text: Str) -> Text {
   Text.from_chars(text.replace("\r\n", "\n").char_list().map(c => match c {
-    '\n' | '\r' => '⏎'
+    _ if is_line_break(c) => '⏎'
     '\t' => ' '
     else => if c.is_unsafe_to_print() { '\u{fffd}' } else { c }
   }))

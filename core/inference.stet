@@ -7,6 +7,7 @@ import ./casing
 import ./context { Context }
 import ./conventions { Convention, Usage, identifier_join }
 import ./layout { Layout }
+import ./lines
 import ./outline { Syntax }
 import ./phrases { Phrase }
 import ./search { Occurrence }
@@ -96,7 +97,7 @@ pub fn infer(
   // A line break may end a statement, or be part of a string's value.
   is_wrap_guessed = match context.part {
     none => is_code and found.wraps_outside_comment(document.layout.text)
-    some(:string) => whole.chars.any(search.is_line_break)
+    some(:string) => lines.has_line_break(whole)
     some(:code | :comment) => false
   }
 

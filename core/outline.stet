@@ -2,6 +2,7 @@
 
 import unicode
 
+import ./lines { is_line_break, line_breaks }
 import ./words
 
 pub type Syntax = hash | slash
@@ -124,8 +125,6 @@ spec fn Scanner.is_at(self, at: Int) -> Bool {
   @start <= at and every string in @strings { string.braces <= at }
 }
 
-const line_breaks = ascii_set("\r\n")
-
 pub fn scan(text: Str, syntax: Syntax) -> Outline {
   claim result.is_of(text)
 
@@ -238,7 +237,7 @@ fn Scanner.read_comment(edit self, at: Size, comment: Comment) -> Size {
   start = at + comment.opening.size
   (end, next) = comment.ends(@text, start)
   fills_line = is_whole_line(@text, at, next)
-  if fills_line and @line_filler == some(comment) and is_one_line_break(@text[@start..at]) {
+  if fills_line and @line_filler == some(comment) and leads_to_next_line(@text[@start..at]) {
     edit stretch = @outline.stretches[@outline.stretches.size - 1]
     stretch.end = end
     @outline.passages[stretch.passage].end = end
@@ -271,17 +270,20 @@ fn is_whole_line(text: Str, start: Size, end: Size) -> Bool {
 
   before = unicode.split_suffix_where(text[..start], is_padding).0
   after = unicode.split_prefix_where(text[end..], is_padding).1
-  words.last_char(before) is none | some('\n' | '\r')
-    and words.first_char(after) is none | some('\n' | '\r')
+  ends_line(words.last_char(before))
+    and ends_line(words.first_char(after))
     and text[start..end].find_in(line_breaks) is none
 }
 
-fn is_one_line_break(text: Str) -> Bool {
-  unicode.trim_where(text, is_padding) is "\n" | "\r\n" | "\r"
+// Either end of the text does too.
+fn ends_line(neighbor: Char?) -> Bool { is_line_break(neighbor else return true) }
+
+fn leads_to_next_line(gap: Str) -> Bool {
+  lines.is_one_line_break(unicode.trim_where(gap, is_padding))
 }
 
 fn is_padding(c: Char) -> Bool {
-  (c.is_space() and c is not '\n' | '\r') or words.is_invisible(c)
+  (c.is_space() and not is_line_break(c)) or words.is_invisible(c)
 }
 
 // Ends the code or the string's text that's being read. The next stretch begins at `next`.

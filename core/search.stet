@@ -7,6 +7,7 @@ import unicode
 
 import ./blanking
 import ./layout { Layout }
+import ./lines
 import ./numbers { Numbers }
 import ./outline { Passage }
 import ./phrases { Phrase }
@@ -321,8 +322,6 @@ fn Spelling.fit(self, layout: Layout, span: Span, joints: [Joint]) -> Occurrence
   }
 }
 
-pub fn is_line_break(c: Char) -> Bool { c is '\n' | '\r' }
-
 fn is_blank(c: Char) -> Bool { unicode.category(c) is :space_separator }
 
 // Whether these separators can stand between two words of one term. A full stop with a space, a
@@ -331,7 +330,7 @@ pub fn can_join(gap: Str) -> Bool {
   gap.chars.all(c => c == '_')
     or gap.chars.all(is_blank)
     or (gap.char_count() == 1 and gap.chars.all(c => not c.is_space()))
-    or unicode.trim_where(gap, c => is_blank(c) or c == '\t') is "\n" | "\r\n" | "\r"
+    or lines.is_one_line_break(unicode.trim_where(gap, c => is_blank(c) or c == '\t'))
 }
 
 // Whether this gap is only spaces or one line break, as may stand between two words of a term.
@@ -383,7 +382,7 @@ pub fn Occurrence.wraps_outside_comment(self, text: Str) -> Bool {
 
   @gaps.any(span => {
     gap = words.visible(text[span.start..span.end])
-    gap.chars.any(is_line_break) and not is_in_comment(text[..span.start], gap)
+    lines.has_line_break(gap) and not is_in_comment(text[..span.start], gap)
   })
 }
 

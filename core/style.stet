@@ -1,8 +1,8 @@
 // Writes a phrase in a given style.
 
 import ./casing { Case }
+import ./lines
 import ./phrases { Phrase }
-import ./search
 import ./words
 
 pub type Join =
@@ -145,8 +145,7 @@ fn space(old_gaps: [Text], at: Size, gaps: [Text]) -> Text {
 
   is_last = not gaps[at + 1..].any(gap => gap.has(' '))
   nearest = old_gaps[min(gaps[..at].count(gap => gap.has(' ')), old_gaps.size)..]
-  wrap = nearest.first_items(if is_last { nearest.size } else { 1 }).first_where(is_wrap)
+  wrap = nearest.first_items(if is_last { nearest.size } else { 1 })
+    .first_where(gap => lines.has_line_break(gap))
   "{before}{wrap else nearest.first() else " "}{after}"
 }
-
-fn is_wrap(gap: Text) -> Bool { gap.chars.any(search.is_line_break) }
