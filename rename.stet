@@ -10,10 +10,11 @@ import ./core/conventions
 import ./core/excerpts { Position }
 import ./core/inference { Document }
 import ./core/layout { Layout }
+import ./core/occurrences { Occurrence }
 import ./core/outline
 import ./core/overlaps
 import ./core/phrases { Phrase }
-import ./core/search { Index, Occurrence }
+import ./core/search { Index }
 import ./core/words
 
 // If a term has no plural of its own, give the singular twice. Give a new term's article to have an

@@ -7,7 +7,8 @@ import ./context
 import ./conventions { Convention }
 import ./escapes { Quoting }
 import ./layout { Layout }
-import ./search { Occurrence, Span }
+import ./occurrences { Occurrence, Span }
+import ./separators
 import ./wholeness { is_capital, is_caseless, is_digit, is_small }
 import ./words
 
@@ -67,7 +68,7 @@ pub fn correct(
   }
 
   is_article = can_precede_article(before)
-    and search.is_spacing(layout, passage, Span { start: span.end, end: found.start })
+    and separators.is_spacing(layout, passage, Span { start: span.end, end: found.start })
   if is_article { Correction { span, after } } else { none }
 }
 

@@ -7,9 +7,11 @@ import ./conventions { Convention }
 import ./escapes { Quoting }
 import ./layout { Layout }
 import ./lines
+import ./names
+import ./occurrences { Occurrence }
 import ./outline { Part, Passage }
 import ./phrases
-import ./search { Occurrence }
+import ./separators
 import ./style { Join }
 import ./words
 
@@ -71,7 +73,7 @@ pub fn Context.new(layout: Layout, found: Occurrence, convention: Convention) ->
     part: passage?.part,
     previous: neighbor_before(text[(passage?.start else 0)..found.start], quoting),
     next,
-    has_hump_before: search.has_hump_before(text, passage, found.start),
+    has_hump_before: names.has_hump_before(text, passage, found.start),
     has_hump_after: phrases.is_hump(text, found.end),
     has_minus_after: is_word_in_code and next.gap == "-" and words.first_kind(next.word) is :digit,
     is_only_letters: text[found.start..found.end].split(' ').all(is_one_capital),
@@ -168,7 +170,7 @@ pub fn starts_sentence_after(text: Str, quoting: Quoting) -> Bool {
 
 // A heading or a list's item counts as a sentence, but a line that's only wrapped doesn't.
 fn Neighbor.ends_sentence(self) -> Bool {
-  starts_line = lines.has_line_break(@gap) and not search.can_join(@gap.trim_prefix(","))
+  starts_line = lines.has_line_break(@gap) and not separators.can_join(@gap.trim_prefix(","))
   @word.is_empty() or starts_line or @gap.chars.any(c => c is '.' | '!' | '?')
 }
 

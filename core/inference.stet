@@ -8,9 +8,10 @@ import ./context { Context }
 import ./conventions { Convention, Usage, identifier_join }
 import ./layout { Layout }
 import ./lines
+import ./margins
+import ./occurrences { Occurrence }
 import ./outline { Syntax }
 import ./phrases { Phrase }
-import ./search { Occurrence }
 import ./style { Join, Style }
 import ./words
 
@@ -96,7 +97,7 @@ pub fn infer(
 
   // A line break may end a statement, or be part of a string's value.
   is_wrap_guessed = match context.part {
-    none => is_code and found.wraps_outside_comment(document.layout.text)
+    none => is_code and found.gaps.any(gap => margins.may_end_statement(document.layout.text, gap))
     some(:string) => lines.has_line_break(whole)
     some(:code | :comment) => false
   }

@@ -1,6 +1,6 @@
 // Decides which occurrences are renamed when some of them overlap.
 
-import ./search { Occurrence }
+import ./occurrences { Occurrence }
 
 // An occurrence, and how many words it counts as.
 data Contender { occurrence: Occurrence, word_count: Size }

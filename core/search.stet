@@ -3,49 +3,16 @@
 // An occurrence runs from one edge to another. It has a phrase's letters in any case, and has
 // separators only between the phrase's words.
 
-import unicode
-
 import ./blanking
 import ./layout { Layout }
-import ./lines
+import ./margins
+import ./names
 import ./numbers { Numbers }
-import ./outline { Passage }
+import ./occurrences { Occurrence, Span, are_in }
 import ./phrases { Phrase }
+import ./separators
 import ./wholeness
 import ./words
-
-// The bytes of a text from `start` up to but not including `end`.
-pub data Span { start: Size, end: Size } where start <= end
-
-pub data Occurrence {
-  start: Size,
-  end: Size,
-  phrase: Size,  // Its position among the phrases of the Index.
-  word_count: Size,  // How many words the phrase has, even if the text runs them together.
-  gaps: List<Span>,  // Where the text shows that one of those words ends and the next begins.
-  joins_numbers: Bool = false,  // As "Android44" does those of "Android 4.4".
-} where start < end
-
-// Whether the occurrence and its gaps can be cut from the text, one after another.
-pub spec fn Occurrence.is_in(self, text: [u8]) -> Bool {
-  text.is_boundary(@start)
-    and text.is_boundary(@end)
-    and @gaps.size < @word_count
-    and are_in(@gaps, text, @start, @end)
-}
-
-spec fn are_in(gaps: [Span], text: [u8], start: Int, end: Int) -> Bool {
-  every at, gap in gaps {
-    gap.is_in(text)
-      and start <= gap.start
-      and gap.end <= end
-      and (at == 0 or gaps[at - 1].end <= gap.start)
-  }
-}
-
-pub spec fn Span.is_in(self, text: [u8]) -> Bool {
-  text.is_boundary(@start) and text.is_boundary(@end)
-}
 
 // A phrase, as it's looked up. `key` is its words' keys, run together.
 type Spelling { key: Text, breaks: List<Break>, numbers: Numbers, phrase: Size }
@@ -91,10 +58,6 @@ pub type Index { spellings: List<Spelling>, pub readonly phrases: ProofOnly<List
 
 spec fn Spelling.is_of(self, all: [Phrase]) -> Bool {
   @phrase < all.size and @breaks.size == all[@phrase].gaps.size
-}
-
-pub spec fn Occurrence.is_of(self, all: [Phrase]) -> Bool {
-  @phrase < all.size and @word_count == all[@phrase].words.size
 }
 
 // `given` has, for each phrase, all the ways that it was given.
@@ -218,26 +181,12 @@ fn Index.find_at(self, layout: Layout, start: Size) -> List<Occurrence> {
     equal = candidates[..candidates.partition_point(spelling => spelling.key == key)]
     if best_fit(equal, layout, Span { start, end }, joints) is some(fit) { found.push(fit) }
 
-    at = end + gap_size(text[end..])
+    at = end + separators.gap_size(text[end..])
     joints.push(Joint { offset: key.size, gap: Span { start: end, end: at } })
   }
 
   found
 }
-
-// Measures the separators that a text starts with. After a line break, they may include the margin
-// of a comment. That ends with its line, or each of many lines of "#" would measure all the rest.
-fn gap_size(text: Str) -> Size {
-  claim text.is_boundary(result)
-
-  (separators, rest) = unicode.split_prefix_where(text, is_in_gap)
-  if not separators.has('\n') { return separators.size }
-  separators.size + unicode.split_prefix_where(rest, is_in_margin).0.size
-}
-
-fn is_in_margin(c: Char) -> Bool { c is '#' | '*' | '>' or (is_in_gap(c) and c != '\n') }
-
-fn is_in_gap(c: Char) -> Bool { phrases.is_separator(c) or words.is_invisible(c) }
 
 // Chooses among phrases that have the same letters. One whose words all show comes first, so that
 // "login" isn't taken for "log in" when both are being renamed.
@@ -292,7 +241,8 @@ fn Spelling.fit(self, layout: Layout, span: Span, joints: [Joint]) -> Occurrence
     gap = words.visible(text[joint.gap.start..joint.gap.end])
     at = @breaks.partition_point(each => each.offset < joint.offset)
     if @breaks.get(at) is some(own) and own.offset == joint.offset {
-      is_allowed = gap == own.gap or can_join(gap) or wraps_at_margin(layout, passage, joint.gap)
+      is_allowed =
+        gap == own.gap or separators.can_join(gap) or margins.can_join(layout, passage, joint.gap)
       if not is_allowed or (passage?.part is some(:code) and own.parts_names(gap)) { return none }
       if gap != own.gap { is_as_given = false }
       gaps.push(joint.gap)
@@ -302,7 +252,7 @@ fn Spelling.fit(self, layout: Layout, span: Span, joints: [Joint]) -> Occurrence
   }
 
   // A term that's given as "cart.line_item" is meant to span two names.
-  if not is_as_given and straddles_identifiers(text, passage, span, gaps) { return none }
+  if not is_as_given and names.straddles_two(text, passage, span, gaps) { return none }
 
   // One word has no separator to lose.
   reading: numbers.Reading = if @breaks.is_empty() {
@@ -321,118 +271,3 @@ fn Spelling.fit(self, layout: Layout, span: Span, joints: [Joint]) -> Occurrence
     joins_numbers: reading is :in_name,
   }
 }
-
-fn is_blank(c: Char) -> Bool { unicode.category(c) is :space_separator }
-
-// Whether these separators can stand between two words of one term. A full stop with a space, a
-// dash, a tab between columns and an empty line can't.
-pub fn can_join(gap: Str) -> Bool {
-  gap.chars.all(c => c == '_')
-    or gap.chars.all(is_blank)
-    or (gap.char_count() == 1 and gap.chars.all(c => not c.is_space()))
-    or lines.is_one_line_break(unicode.trim_where(gap, c => is_blank(c) or c == '\t'))
-}
-
-// Whether this gap is only spaces or one line break, as may stand between two words of a term.
-pub fn is_spacing(layout: Layout, passage: Passage?, span: Span) -> Bool {
-  proved require span.is_in(layout.bare)
-  proved require if passage is some(around) {
-    around.start <= span.start and around.is_in(layout.text) and around.is_in(layout.bare)
-  }
-
-  gap = words.visible(layout.bare[span.start..span.end])
-  (can_join(gap) and gap.chars.any(c => c.is_space())) or wraps_at_margin(layout, passage, span)
-}
-
-// Whether a line is wrapped at this gap, with a margin that's still there in the bare text.
-fn wraps_at_margin(layout: Layout, passage: Passage?, span: Span) -> Bool {
-  proved require span.is_in(layout.bare)
-  proved require if passage is some(around) {
-    around.start <= span.start and around.is_in(layout.text) and around.is_in(layout.bare)
-  }
-
-  gap = words.visible(layout.bare[span.start..span.end])
-  inside = passage else return wraps_comment(layout.bare[..span.start], gap)
-  if inside.part is :comment and (gap.has('*') or gap.has('/')) {
-    // Only the comment's own signs tell "///" or " *" from a path or a bullet.
-    with_signs = words.visible(layout.text[span.start..span.end])
-    wraps_comment(layout.text[inside.opening..span.start], with_signs)
-  } else {
-    wraps_comment(layout.bare[inside.start..span.start], gap)
-  }
-}
-
-// Whether the gap leads from one line of a comment or a quotation to the next. A star that isn't
-// indented is taken for a list's bullet.
-fn wraps_comment(before: Str, gap: Str) -> Bool {
-  (line_end, next_line) = gap.cut('\n')
-  margin = next_line else return false
-  sign = margin.trim()
-  is_sign = sign is "//" | "///" | "#" | "--" | ">" or (sign == "*" and not margin.starts_with("*"))
-  if not is_sign or not line_end.is_blank() or margin.has('\n') { return false }
-  line = last_line(before)
-  opens_block = sign == "*" and line.trim_start().starts_with("/*") and not line.contains("*/")
-  opens_block or line.trim_start().starts_with(sign)
-}
-
-fn last_line(text: Str) -> Text { words.visible(text.cut_last('\n').1 else text) }
-
-pub fn Occurrence.wraps_outside_comment(self, text: Str) -> Bool {
-  proved require @is_in(text)
-
-  @gaps.any(span => {
-    gap = words.visible(text[span.start..span.end])
-    lines.has_line_break(gap) and not is_in_comment(text[..span.start], gap)
-  })
-}
-
-// A term is also found from a line such as "*total = line" or " */ line" to one with a star, but
-// that star multiplies.
-fn is_in_comment(before: Str, gap: Str) -> Bool {
-  if not wraps_comment(before, gap) { return false }
-  line = last_line(before)
-  multiplies = gap.has('*') and (line.starts_with("*") or line.contains("*/"))
-  not multiplies
-}
-
-// "first_line item_count" and "line.itemCount" are each two names, and neither holds a line item.
-fn straddles_identifiers(text: Str, passage: Passage?, span: Span, gaps: [Span]) -> Bool {
-  proved require span.is_in(text), every gap in gaps { gap.is_in(text) }
-
-  is_loose = gaps.any(gap => {
-    text[gap.start..gap.end].chars.any(c => c is '.' | '/' or c.is_space())
-  })
-
-  is_loose
-    and (has_hump_before(text, passage, span.start)
-      or is_underscored(text, span.start)
-      or is_glued(text, span.end)
-      or gaps.any(gap => is_glued(text, gap.start)))
-}
-
-// Whether a hump joins an occurrence to the word before it. Chinese, Japanese and Thai put no space
-// before a term, so only code has a hump after a letter without case.
-pub fn has_hump_before(text: Str, passage: Passage?, start: Size) -> Bool {
-  proved require text.is_boundary(start)
-
-  phrases.is_hump(text, start)
-    and (passage?.part is some(:code) or words.last_kind(text[..start]) is not :caseless)
-}
-
-// Whether a hump or underscores join two words at this position.
-fn is_glued(text: Str, at: Size) -> Bool {
-  proved require text.is_boundary(at)
-
-  phrases.is_hump(text, at) or is_underscored(text, at)
-}
-
-fn is_underscored(text: Str, at: Size) -> Bool {
-  proved require text.is_boundary(at)
-
-  (before, glue_before) = unicode.split_suffix_where(text[..at], is_in_glue)
-  (glue_after, after) = unicode.split_prefix_where(text[at..], is_in_glue)
-  if not glue_before.has('_') and not glue_after.has('_') { return false }
-  words.last_kind(before) is not :other and words.first_kind(after) is not :other
-}
-
-fn is_in_glue(c: Char) -> Bool { c == '_' or words.is_invisible(c) }
