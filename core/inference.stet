@@ -153,8 +153,8 @@ fn Sample.is_lone_name(self, from: Phrase, context: Context) -> Bool {
     and not from.has_spaces()
     and not from.has_underscores()
     and @gaps == from.gaps
-    and @parts.map(part => words.spelling_of(part))
-      == from.words.map(word => words.spelling_of(word))
+    and @parts.map(part => words.cased_key_of(part))
+      == from.words.map(word => words.cased_key_of(word))
 }
 
 // Returns none if the occurrence doesn't show how words are joined, as a single word doesn't.

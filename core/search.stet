@@ -7,15 +7,15 @@ import ./blanking
 import ./layout { Layout }
 import ./margins
 import ./names
-import ./numbers { Numbers }
+import ./digits { Digits }
 import ./occurrences { Occurrence, Span, are_in }
 import ./phrases { Phrase }
 import ./separators
 import ./wholeness
 import ./words
 
-// A phrase, as it's looked up. `key` is its words' keys, run together.
-type Spelling { key: Text, breaks: List<Break>, numbers: Numbers, phrase: Size }
+// A phrase, as the index looks it up. `key` is its words' keys, run together.
+type Entry { key: Text, breaks: List<Break>, digits: Digits, phrase: Size }
   claim every i in 0..@breaks.size {
     every j in 0..i { @breaks[j].offset <= @breaks[i].offset }
   }
@@ -43,58 +43,52 @@ spec fn are_joints_of(joints: [Joint], text: [u8], start: Int, end: Int) -> Bool
   }
 }
 
-// The spellings are sorted by key, and a phrase of one word has one under that word's key.
-pub type Index { spellings: List<Spelling>, pub readonly phrases: ProofOnly<List<Phrase>> }
-  claim every spelling in @spellings { spelling.is_of(@phrases) }
-  claim every i in 0..@spellings.size {
-    every j in 0..i { @spellings[j].key <= @spellings[i].key }
+// The entries are sorted by key, and a phrase of one word has one under that word's key.
+pub type Index { entries: List<Entry>, pub readonly phrases: ProofOnly<List<Phrase>> }
+  claim every entry in @entries { entry.is_of(@phrases) }
+  claim every i in 0..@entries.size {
+    every j in 0..i { @entries[j].key <= @entries[i].key }
   }
   claim every phrase in @phrases {
     if words.key_of(phrase.words[0]) returns key {
-      phrase.words.size > 1
-        or any spelling in @spellings { spelling.key == key and spelling.breaks.size == 0 }
+      phrase.words.size > 1 or any entry in @entries { entry.key == key and entry.breaks.size == 0 }
     }
   }
 
-spec fn Spelling.is_of(self, all: [Phrase]) -> Bool {
+spec fn Entry.is_of(self, all: [Phrase]) -> Bool {
   @phrase < all.size and @breaks.size == all[@phrase].gaps.size
 }
 
-// `given` has, for each phrase, all the ways that it was given.
-pub fn Index.new(all: [Phrase], given: [List<Phrase>]) -> Index {
-  proved require given.size == all.size
+// `spellings` has, for each phrase, all the ways that it was given.
+pub fn Index.new(all: [Phrase], spellings: [List<Phrase>]) -> Index {
+  proved require spellings.size == all.size
   claim result.phrases == all
 
-  exact = List.filled_by(all.size, at => spelling_of(all[at], given[at], at, words.key_of))
+  exact = List.filled_by(all.size, at => entry_of(all[at], spellings[at], at, words.key_of))
 
   // An identifier leaves out the apostrophe of "driver's license". But "well" isn't "we'll".
-  var spellings = exact
+  var entries = exact
   for at, phrase in all {
-    bare = spelling_of(phrase, given[at], at, word => words.key_of(word).replace("'", ""))
-    if phrase.words.size > 1 and bare.key != exact[at].key { spellings.push(bare) }
+    bare = entry_of(phrase, spellings[at], at, word => words.key_of(word).replace("'", ""))
+    if phrase.words.size > 1 and bare.key != exact[at].key { entries.push(bare) }
   }
 
-  spellings.sort_by(spelling => spelling.key[..])
-  Index { spellings, phrases: proof_only(all) }
+  entries.sort_by(entry => entry.key[..])
+  Index { entries, phrases: proof_only(all) }
 }
 
-fn spelling_of(
-  phrase: Phrase,
-  given: [Phrase],
-  position: Size,
-  key_of: fn(Str) -> Text,
-) -> Spelling {
+fn entry_of(phrase: Phrase, spellings: [Phrase], position: Size, key_of: fn(Str) -> Text) -> Entry {
   claim result.phrase == position and result.breaks.size == phrase.gaps.size
   claim if phrase.words.size == 1 { result.key == key_of(phrase.words[0]) }
 
   var key = key_of(phrase.words[0]), breaks = List<Break>()
   for at, gap in phrase.gaps {
-    signs = given.filter_map(each => each.gaps.get(at)).join("")
+    signs = spellings.filter_map(each => each.gaps.get(at)).join("")
     breaks.push(Break { offset: key.size, gap, signs })
     key.add(key_of(phrase.words[at + 1]))
   }
 
-  Spelling { key, breaks, numbers: Numbers.of(phrase.words.join(" ")), phrase: position }
+  Entry { key, breaks, digits: Digits.of(phrase.words.join(" ")), phrase: position }
 }
 
 pub fn Index.find_all(self, layout: Layout) -> List<Occurrence> {
@@ -174,11 +168,11 @@ fn Index.find_at(self, layout: Layout, start: Size) -> List<Occurrence> {
     end = layout.piece_end(at)
     piece = layout.key_of(at, end)
     key.add(piece)
-    candidates = @spellings[@spellings.partition_point(spelling => spelling.key < key)..]
+    candidates = @entries[@entries.partition_point(entry => entry.key < key)..]
     if piece.is_empty() or candidates.is_empty() or not candidates[0].key.starts_with(key) { break }
     if not layout.is_unbroken(start, end) or layout.is_escape_letter(at, end) { break }
 
-    equal = candidates[..candidates.partition_point(spelling => spelling.key == key)]
+    equal = candidates[..candidates.partition_point(entry => entry.key == key)]
     if best_fit(equal, layout, Span { start, end }, joints) is some(fit) { found.push(fit) }
 
     at = end + separators.gap_size(text[end..])
@@ -190,7 +184,7 @@ fn Index.find_at(self, layout: Layout, start: Size) -> List<Occurrence> {
 
 // Chooses among phrases that have the same letters. One whose words all show comes first, so that
 // "login" isn't taken for "log in" when both are being renamed.
-fn best_fit(spellings: [Spelling], layout: Layout, span: Span, joints: [Joint]) -> Occurrence? {
+fn best_fit(entries: [Entry], layout: Layout, span: Span, joints: [Joint]) -> Occurrence? {
   proved require span.start < span.end,
     span.is_in(layout.bare),
     are_joints_of(joints, layout.bare, span.start, span.end)
@@ -199,28 +193,28 @@ fn best_fit(spellings: [Spelling], layout: Layout, span: Span, joints: [Joint]) 
   }
 
   claim if result is some(fit) {
-    any spelling in spellings {
-      fit.phrase == spelling.phrase and fit.word_count == spelling.breaks.size + 1
+    any entry in entries {
+      fit.phrase == entry.phrase and fit.word_count == entry.breaks.size + 1
     }
   }
 
-  claim if joints.size == 0 and any spelling in spellings { spelling.breaks.size == 0 } {
+  claim if joints.size == 0 and any entry in entries { entry.breaks.size == 0 } {
     result is not none
   }
 
   var fits = List<Occurrence>()
-  for at, spelling in spellings {
-    invariant if joints.size == 0 and any done in spellings[..at] { done.breaks.size == 0 } {
+  for at, entry in entries {
+    invariant if joints.size == 0 and any done in entries[..at] { done.breaks.size == 0 } {
       fits.size > 0
     }
 
-    if spelling.fit(layout, span, joints) is some(fit) { fits.push(fit) }
+    if entry.fit(layout, span, joints) is some(fit) { fits.push(fit) }
   }
 
   fits.min_by(fit => (fit.gaps.size + 1 < fit.word_count, -fit.word_count))
 }
 
-fn Spelling.fit(self, layout: Layout, span: Span, joints: [Joint]) -> Occurrence? {
+fn Entry.fit(self, layout: Layout, span: Span, joints: [Joint]) -> Occurrence? {
   proved require span.start < span.end,
     span.is_in(layout.bare),
     are_joints_of(joints, layout.bare, span.start, span.end)
@@ -255,10 +249,10 @@ fn Spelling.fit(self, layout: Layout, span: Span, joints: [Joint]) -> Occurrence
   if not is_as_given and names.straddles_two(text, passage, span, gaps) { return none }
 
   // One word has no separator to lose.
-  reading: numbers.Reading = if @breaks.is_empty() {
+  reading: digits.Reading = if @breaks.is_empty() {
     :as_given
   } else {
-    @numbers.read(text[span.start..span.end])
+    @digits.read(text[span.start..span.end])
   }
 
   if reading is :other_number { return none }

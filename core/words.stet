@@ -217,8 +217,8 @@ pub fn key_of(piece: Str) -> Text {
   visible(unicode.nfd(unicode.fold_full(unicode.nfd(piece)))).replace("’", "'")
 }
 
-// Returns what a piece's spelling is compared by, which is its key with the case left in.
-pub fn spelling_of(piece: Str) -> Text { visible(unicode.nfd(piece)).replace("’", "'") }
+// Returns a piece's key with the case left in.
+pub fn cased_key_of(piece: Str) -> Text { visible(unicode.nfd(piece)).replace("’", "'") }
 
 spec fn kind_or_other(base: Char?) -> Kind {
   if base is some(c) { kind_of(c) } else { :other }

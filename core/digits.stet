@@ -26,17 +26,17 @@ fn runs_of(text: Str) -> List<Run> {
 fn is_letter(kind: words.Kind?) -> Bool { kind is some(:lower | :upper | :caseless) }
 
 // The `first` and `size` of each run of digits in a term, as it was given.
-pub type Numbers { runs: Set<(Size, Size)> }
+pub type Digits { runs: Set<(Size, Size)> }
 
-pub fn Numbers.of(term: Str) -> Numbers {
-  Numbers { runs: Set.of(runs_of(term).map(run => (run.first, run.size))) }
+pub fn Digits.of(term: Str) -> Digits {
+  Digits { runs: Set.of(runs_of(term).map(run => (run.first, run.size))) }
 }
 
 // Numbers that are run together are in a name if a letter of the term touches them.
 pub type Reading = as_given | in_name | other_number
 
 // `occurrence` has the term's letters and digits.
-pub fn Numbers.read(self, occurrence: Str) -> Reading {
+pub fn Digits.read(self, occurrence: Str) -> Reading {
   if @runs.size < 2 { return :as_given }
   joined = runs_of(occurrence).filter(run => not @runs.has((run.first, run.size)))
   if joined.is_empty() { return :as_given }
