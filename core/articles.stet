@@ -8,6 +8,7 @@ import ./conventions { Convention }
 import ./escapes { Quoting }
 import ./layout { Layout }
 import ./occurrences { Occurrence, Span }
+import ./outline { Part }
 import ./separators
 import ./wholeness { is_capital, is_caseless, is_digit, is_small }
 import ./words
@@ -44,8 +45,7 @@ pub fn correct(
   }
 
   passage = layout.passage_of(found.start, found.end)
-  is_code = if passage is some(around) { around.part is :code } else { convention.is_code() }
-  if is_code { return none }
+  if not has_articles(passage?.part, convention) { return none }
 
   text = layout.bare[..]
   quoting = layout.quoting_at(found.start)
@@ -70,6 +70,11 @@ pub fn correct(
   is_article = can_precede_article(before)
     and separators.is_spacing(layout, passage, Span { start: span.end, end: found.start })
   if is_article { Correction { span, after } } else { none }
+}
+
+// Code has none. Without a syntax, a convention for code says that the whole text is code.
+fn has_articles(part: Part?, convention: Convention) -> Bool {
+  if part is some(known) { known is not :code } else { not convention.is_code() }
 }
 
 // Returns the last word before this position, past any signs and white space.

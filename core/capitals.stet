@@ -106,7 +106,8 @@ fn Capitals.first_from(self, join: Join, context: Context) -> Case {
 
   // The hyphen of "T-shirt" doesn't make it an identifier, though what's around it may.
   is_hyphenated = @initial is some(:spelling) and join.is_hyphen()
-  is_prose = join.is_prose() or (is_hyphenated and context.join() is none and not context.is_code())
+  is_prose =
+    join.is_prose() or (is_hyphenated and context.join() is none and not context.is_identifier())
   if is_prose and context.starts_sentence() { :title } else { :lower }
 }
 

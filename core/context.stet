@@ -1,4 +1,8 @@
 // Reads what surrounds an occurrence, for the parts of its style that it doesn't show itself.
+//
+// Three things here have to do with code. `Convention.is_code` says that the caller named a
+// convention for code. The part `:code` is what a syntax reads as neither comment nor string. And
+// an occurrence that's taken for a name in code, wherever it stands, is called an identifier.
 
 import unicode
 
@@ -48,7 +52,7 @@ fn Neighbor.move_outward(edit self) {
 fn is_outside_words(c: Char) -> Bool { words.kind_of(c) is :other | :invisible | :mark }
 
 // What an occurrence is taken for. If that's unknown, the signs around it decide.
-type Setting = prose | code | unknown
+type Setting = prose | identifier | unknown
 
 pub type Context {
   pub readonly part: Part?,
@@ -56,7 +60,7 @@ pub type Context {
   next: Neighbor,
   has_hump_before: Bool,
   has_hump_after: Bool,
-  has_minus_after: Bool,  // As "count-1" has in code.
+  has_minus_after: Bool,  // As "count-1" has, with a convention for code.
   is_only_letters: Bool,  // Whether each word of the occurrence is one capital.
   setting: Setting,
 }
@@ -68,14 +72,14 @@ pub fn Context.new(layout: Layout, found: Occurrence, convention: Convention) ->
   passage = layout.passage_of(found.start, found.end)
   quoting = layout.quoting_at(found.start)
   next = neighbor_after(text[found.end..(passage?.end else text.size)], quoting)
-  is_word_in_code = convention.is_code() and found.gaps.is_empty()
+  may_be_operand = convention.is_code() and found.gaps.is_empty()
   var context = Context {
     part: passage?.part,
     previous: neighbor_before(text[(passage?.start else 0)..found.start], quoting),
     next,
     has_hump_before: names.has_hump_before(text, passage, found.start),
     has_hump_after: phrases.is_hump(text, found.end),
-    has_minus_after: is_word_in_code and next.gap == "-" and words.first_kind(next.word) is :digit,
+    has_minus_after: may_be_operand and next.gap == "-" and words.first_kind(next.word) is :digit,
     is_only_letters: text[found.start..found.end].split(' ').all(is_one_capital),
     setting: if convention is :prose { :prose } else { :unknown },
   }
@@ -89,9 +93,10 @@ pub fn Context.new(layout: Layout, found: Occurrence, convention: Convention) ->
 
 // A comment or a string is prose, except where it names something in the code.
 fn Context.setting_in(self, passage: Passage, occurrence: Str) -> Setting {
-  if passage.part is :code { return :code }
+  if passage.part is :code { return :identifier }
   if occurrence.chars.any(c => c.is_space()) { return :prose }
-  if passage.is_key or @has_signs_of_code() or @names_parameter() { :code } else { :prose }
+  is_identifier = passage.is_key or @has_identifier_signs() or @names_parameter()
+  if is_identifier { :identifier } else { :prose }
 }
 
 fn Context.names_parameter(self) -> Bool {
@@ -143,12 +148,12 @@ fn Neighbor.is_adjacent_letter(self) -> Bool {
 const signs_before: List<Text> = ["_", "$", "@", "#", ".", "/", "<", "`", "::", "->"]
 const signs_after: List<Text> = ["_", "(", "[", "/", "`", "::", "->", "=", " =", " :="]
 
-pub fn Context.is_code(self) -> Bool {
-  @setting is :code or (@setting is :unknown and @has_signs_of_code())
+pub fn Context.is_identifier(self) -> Bool {
+  @setting is :identifier or (@setting is :unknown and @has_identifier_signs())
 }
 
 // Whether the occurrence is written as only code would be, as in "cat.name" or "feed(cat)".
-fn Context.has_signs_of_code(self) -> Bool {
+fn Context.has_identifier_signs(self) -> Bool {
   is_optional_plural = @next.gap == "(" and @next.word == "s"  // As in "cat(s)".
   signs_before.any(sign => @previous.gap.ends_with(sign))
     or (signs_after.any(sign => @next.gap.starts_with(sign)) and not is_optional_plural)

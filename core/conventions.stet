@@ -10,6 +10,7 @@ import ./words
 // With `inferred`, a word is code if the signs around it say so, and is otherwise prose.
 pub type Convention = inferred | prose | snake_case | camel_case
 
+// Whether it's a convention for code, which says nothing of the part that an occurrence is in.
 pub fn Convention.is_code(self) -> Bool { self is :snake_case | :camel_case }
 
 // How many names in a text are in each convention.

@@ -90,14 +90,15 @@ pub fn infer(
   }
 
   // With a convention for code, the hyphen of "end-count" may be a minus too.
-  is_code = document.convention.is_code()
-  is_settled = is_code and context.part is some(:code)
-  is_join_guessed =
-    (shown is none and not is_settled) or (is_code and inside is none and join.is_hyphen())
+  has_code_convention = document.convention.is_code()
+  is_settled = has_code_convention and context.part is some(:code)
+  is_join_guessed = (shown is none and not is_settled)
+    or (has_code_convention and inside is none and join.is_hyphen())
 
   // A line break may end a statement, or be part of a string's value.
   is_wrap_guessed = match context.part {
-    none => is_code and found.gaps.any(gap => margins.may_end_statement(document.layout.text, gap))
+    none => has_code_convention
+      and found.gaps.any(gap => margins.may_end_statement(document.layout.text, gap))
     some(:string) => lines.has_line_break(whole)
     some(:code | :comment) => false
   }
@@ -121,7 +122,7 @@ fn Document.lone_join(self, word: Str, context: Context, capitals: Capitals, to:
 
   match @convention {
     :snake_case | :camel_case => identifier_join(@convention, case)
-    :inferred | :prose if context.is_code() or context.touches_letter() =>
+    :inferred | :prose if context.is_identifier() or context.touches_letter() =>
       identifier_join(@usage.convention(to), case)
     :inferred if to.has_only_humps() => {
       // Nothing tells a brand such as "macOS" from a name in code such as "guineaPig". So the term
@@ -143,7 +144,7 @@ fn Sample.is_in_sentence(self, context: Context, convention: Convention) -> Bool
   if context.touches_letter() { return false }
   if @has_spaces() { return true }
   is_name = context.join() is not none or @gaps.any(gap => gap.has('_'))
-  not is_name and (context.is_in_prose() or not (convention.is_code() or context.is_code()))
+  not is_name and (context.is_in_prose() or not (convention.is_code() or context.is_identifier()))
 }
 
 // In prose, a name such as "GitHub" or "Node.js" is one word, if it's spelled as it was given.
