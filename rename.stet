@@ -7,13 +7,15 @@ must terminate
 
 import ./core/articles { Correction }
 import ./core/conventions
+import ./core/documents { Document }
 import ./core/excerpts { Position }
-import ./core/inference { Document }
+import ./core/inference
 import ./core/layout { Layout }
 import ./core/occurrences { Occurrence }
 import ./core/outline
 import ./core/overlaps
 import ./core/phrases { Phrase }
+import ./core/samples { Sample }
 import ./core/search { Index }
 import ./core/words
 
@@ -371,7 +373,8 @@ data Rewrite { after: Text, is_guess: Bool, is_shouted: Bool }
 fn Rule.rewrite(self, found: Occurrence, document: Document) -> Rewrite {
   proved require found.is_in(document.layout.text), found.word_count == @from.words.size
 
-  inferred = inference.infer(document, found, @from, @spellings, @to, @has_own_s)
+  sample = Sample.new(document, found, @from, @spellings)
+  inferred = inference.infer(document, found, sample, @to, @has_own_s)
   written = inferred.style.write(@to)
 
   // What's already there is safe as it stands, as the quote of '''buyer's row''' is.

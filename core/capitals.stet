@@ -8,7 +8,7 @@ import unicode
 import ./casing { Case }
 import ./context { Context }
 import ./phrases { Phrase }
-import ./style { Join, Style }
+import ./style { Join }
 
 // A one-letter first word that the text has as a capital. That's a style if the term was given as
 // "e-mail", and spelling if it was given as "T-shirt".
@@ -26,8 +26,8 @@ pub type Capitals {
   later: Case?,
   initial: Initial?,
   pub readonly literal: Case,  // The first word's case if it's taken at face value.
-  acronyms: List<Text>,
-  has_small_s: Bool,   // As in "URLs".
+  pub readonly acronyms: List<Text>,
+  pub readonly has_small_s: Bool,  // As in "URLs".
   is_respelled: Bool,  // An acronym of the term is written another way, as "url" is for "URL".
 }
 
@@ -80,18 +80,19 @@ pub fn Capitals.take_as_one_word(edit self, name: Str) {
   if @initial is none or @later is not some(:lower) { @later = none }
 }
 
-pub fn Capitals.style(self, join: Join, context: Context, to: Phrase) -> Style {
+pub fn Capitals.first_case(self, join: Join, context: Context, to: Phrase) -> Case {
   // "parseURL" may become "parseURI", but not "parseWEBAddress".
   is_acronym = @first is some(:upper) and to.words.size > 1 and (join is :humps or @has_small_s)
-  first = if @first is some(case) and not is_acronym { case } else { @first_from(join, context) }
-  Style {
-    join,
-    first,
-    rest: if join is :humps { :title } else { @later else rest_after(first, join, context) },
-    acronyms: @acronyms,
-    keeps_own_capitals: not @is_respelled and (join.is_prose() or not @acronyms.is_empty()),
-    has_small_s: @has_small_s,
-  }
+  if @first is some(case) and not is_acronym { case } else { @first_from(join, context) }
+}
+
+pub fn Capitals.rest_case(self, first: Case, join: Join, context: Context) -> Case {
+  if join is :humps { :title } else { @later else rest_after(first, join, context) }
+}
+
+// Whether a new word such as "API" may be written as it was given.
+pub fn Capitals.allow_own_capitals(self, join: Join) -> Bool {
+  not @is_respelled and (join.is_prose() or not @acronyms.is_empty())
 }
 
 // Returns the case for a first word that didn't show one.

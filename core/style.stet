@@ -16,14 +16,14 @@ pub data Style {
   join: Join,
   first: Case,  // The case of the first word.
   rest: Case,
-  acronyms: List<Text>,  // A new word that's one of these is written just as it is here.
-  keeps_own_capitals: Bool,  // Whether a word such as "API" is written as it was given.
-  has_small_s: Bool,  // Whether a plural in capitals is written like "URLs".
-  has_own_s: Bool = false,  // Whether a final "s" is no plural's, as that of "news" isn't.
-  keeps_signs: Bool = false,  // Whether a hyphen, a dot or a slash is kept in place of a space.
-  keeps_every_capital: Bool = false,  // Whether "New York" keeps its capitals in any case.
-  is_in_sentence: Bool = false,  // Whether it's written outside code and longer names.
-  lead: Text = "",  // What's written before the first word.
+  acronyms: List<Text>,       // A new word that's one of these is written just as it is here.
+  keeps_own_capitals: Bool,   // Whether a word such as "API" is written as it was given.
+  has_small_s: Bool,          // Whether a plural in capitals is written like "URLs".
+  has_own_s: Bool,            // Whether a final "s" is no plural's, as that of "news" isn't.
+  keeps_signs: Bool,          // Whether a hyphen, a dot or a slash is kept in place of a space.
+  keeps_every_capital: Bool,  // Whether "New York" keeps its capitals in any case.
+  is_in_sentence: Bool,       // Whether it's written outside code and longer names.
+  lead: Text,                 // What's written before the first word.
 }
 
 // These stay small in the middle of a title, as in "Bill of Lading".
@@ -41,18 +41,13 @@ pub fn Style.write(self, phrase: Phrase) -> Text {
   written
 }
 
-// Keeps the phrase from running into the word before it. A digit needs nothing to part it from a
-// letter, as in "show404Page", but a letter in its place does.
-pub fn Style.set_off(edit self, follows_capital: Bool) {
-  match @join {
-    :humps => {
-      @first = :title
-      if follows_capital { @keeps_own_capitals = false }
-    }
-    :separator(separator) => @lead = separator
-    :spaces(_) => @lead = " "
-    :as_given => @lead = "_"
-    :run_together => {}
+// Returns what parts a phrase from a word right before it. With humps, its first capital does.
+pub fn Join.lead(self) -> Text {
+  match self {
+    :separator(separator) => separator
+    :spaces(_) => " "
+    :as_given => "_"
+    :humps | :run_together => ""
   }
 }
 
