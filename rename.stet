@@ -9,6 +9,7 @@ import ./core/articles { Correction }
 import ./core/conventions
 import ./core/documents { Document }
 import ./core/excerpts { Position }
+import ./core/guesses
 import ./core/inference
 import ./core/layout { Layout }
 import ./core/occurrences { Occurrence }
@@ -55,9 +56,7 @@ pub data Change {
   trailing: Text,
   renaming: Size,  // Its position in the list of renamings.
   number: Number,
-  // The text didn't settle the number or how to join the new words, or the change may span two
-  // statements of code, takes one number for several, or writes a sign such as "&" in code.
-  is_guess: Bool,
+  is_guess: Bool,      // Whether a person should check it. README.md lists the reasons.
   part: Part? = none,  // It's none without a syntax.
 }
 
@@ -374,17 +373,15 @@ fn Rule.rewrite(self, found: Occurrence, document: Document) -> Rewrite {
   proved require found.is_in(document.layout.text), found.word_count == @from.words.size
 
   sample = Sample.new(document, found, @from, @spellings)
-  inferred = inference.infer(document, found, sample, @to, @has_own_s)
+  inferred = inference.infer(document, sample, @to, @has_own_s)
   written = inferred.style.write(@to)
 
   // What's already there is safe as it stands, as the quote of '''buyer's row''' is.
   before = document.layout.text[found.start..found.end]
   is_there = written == before or written == document.layout.unescaped(found.start, found.end)
-  may_break_name = document.layout.passage_of(found.start, found.end)?.part is some(:code)
-    and written.chars.any(c => not words.is_in_name(c) and c is not '.' | '/')
   Rewrite {
     after: if is_there { before } else { document.layout.escape(written, found.start, found.end) },
-    is_guess: inferred.is_guess or not @is_number_known or may_break_name,
+    is_guess: guesses.is_guess(document, found, inferred, @to, written, @is_number_known),
     is_shouted: inferred.is_shouted,
   }
 }

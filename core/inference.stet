@@ -2,29 +2,17 @@
 
 import ./documents { Document }
 import ./joins { Evidence }
-import ./lines
-import ./margins
-import ./occurrences { Occurrence }
 import ./phrases { Phrase }
 import ./samples { Sample }
 import ./style { Style }
 import ./words
 
-// `is_guess` says that the text didn't settle how to join the new words, or that the old ones
-// belong together. `is_shouted` says that the style is all capitals, and that no underscore makes
-// the occurrence a constant's name.
-pub data Inferred { style: Style, is_guess: Bool, is_shouted: Bool }
+// `is_shouted` says that the style is all capitals, and that no underscore makes the occurrence a
+// constant's name.
+pub data Inferred { style: Style, evidence: Evidence, is_shouted: Bool }
 
 // `has_own_s` is as in Style.
-pub fn infer(
-  document: Document,
-  found: Occurrence,
-  sample: Sample,
-  to: Phrase,
-  has_own_s: Bool,
-) -> Inferred {
-  proved require found.is_in(document.layout.text)
-
+pub fn infer(document: Document, sample: Sample, to: Phrase, has_own_s: Bool) -> Inferred {
   context = sample.context
   capitals = sample.capitals
   (join, evidence) = joins.choose(document, sample, to)
@@ -49,28 +37,9 @@ pub fn infer(
     join,
   }
 
-  // With a convention for code, the hyphen of "end-count" may be a minus too.
-  has_code_convention = document.convention.is_code()
-  is_join_guessed = match evidence {
-    :occurrence => false
-    :longer_name => has_code_convention and style.join.is_hyphen()
-    :nothing => not (has_code_convention and context.part is some(:code))
-  }
-
-  // A line break may end a statement, or be part of a string's value.
-  is_wrap_guessed = match context.part {
-    none => has_code_convention
-      and found.gaps.any(gap => margins.may_end_statement(document.layout.text, gap))
-    some(:string) => lines.has_line_break(sample.whole)
-    some(:code | :comment) => false
-  }
-
   has_underscore = sample.whole.has('_') or context.touches_underscore()
-  Inferred {
-    is_guess: (is_join_guessed and to.words.size > 1) or is_wrap_guessed or found.joins_numbers,
-    is_shouted: style.first is :upper and style.rest is :upper and not has_underscore,
-    style,
-  }
+  is_shouted = style.first is :upper and style.rest is :upper and not has_underscore
+  Inferred { style, evidence, is_shouted }
 }
 
 // In prose, "Paris" becomes "New York", since it has every capital that it was given.

@@ -12,7 +12,7 @@ pub fn straddles_two(text: Str, passage: Passage?, span: Span, gaps: [Span]) -> 
   proved require span.is_in(text), every gap in gaps { gap.is_in(text) }
 
   is_loose = gaps.any(gap => {
-    text[gap.start..gap.end].chars.any(c => c is '.' | '/' or c.is_space())
+    text[gap.start..gap.end].chars.any(c => phrases.links_names(c) or c.is_space())
   })
 
   is_loose

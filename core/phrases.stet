@@ -10,7 +10,10 @@ pub data Phrase { words: List<Text>, gaps: List<Text> } where words.size == gaps
 
 pub fn is_hyphen(c: Char) -> Bool { c is '-' | '\u{2010}' | '\u{2011}' }
 
-pub fn is_separator(c: Char) -> Bool { c is '_' | '.' | '/' or is_hyphen(c) or c.is_space() }
+// As in the field "cart.total" and the path "cart/total".
+pub fn links_names(c: Char) -> Bool { c is '.' | '/' }
+
+pub fn is_separator(c: Char) -> Bool { c == '_' or links_names(c) or is_hyphen(c) or c.is_space() }
 
 // Returns none unless the text has a letter or a digit, and begins and ends with a word, apart from
 // whitespace.
@@ -85,7 +88,7 @@ pub fn Phrase.has_underscores(self) -> Bool { @gaps.any(gap => gap.has('_')) }
 
 // Whether code could have it as it was given, with no white space or hyphen to part it.
 pub fn Phrase.is_one_name(self) -> Bool {
-  @gaps.all(gap => gap.chars.all(c => c is '_' | '.' | '/'))
+  @gaps.all(gap => gap.chars.all(c => c == '_' or links_names(c)))
 }
 
 // Whether it has humps and no separator.

@@ -26,7 +26,9 @@ type Break { offset: Size, gap: Text, signs: Text }
 
 // In code, only underscores and a term's own dots and slashes keep its words in one name.
 fn Break.parts_names(self, gap: Str) -> Bool {
-  gap.chars.any(c => c != '_' and not (c is '.' | '/' and @signs.chars.any(sign => sign == c)))
+  gap.chars.any(
+    c => c != '_' and not (phrases.links_names(c) and @signs.chars.any(sign => sign == c))
+  )
 }
 
 // A text has an edge, and perhaps separators, after the first `offset` bytes of a key.

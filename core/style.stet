@@ -129,7 +129,7 @@ fn Style.spaced_gaps(self, phrase: Phrase) -> List<Text> {
   )
 }
 
-fn is_spelling_sign(c: Char) -> Bool { c is '.' | '/' or phrases.is_hyphen(c) }
+fn is_spelling_sign(c: Char) -> Bool { phrases.links_names(c) or phrases.is_hyphen(c) }
 
 // A line that was wrapped inside the old term is wrapped at the nearest space of the new one.
 fn space(old_gaps: [Text], at: Size, gaps: [Text]) -> Text {
