@@ -161,12 +161,14 @@ pub fn Renamer.apply(
   // A string's \n, \r and \t stay as they were.
   claim every change in result.changes { source.layout.has_no_control(change.start, change.end) }
 
-  // These lead from the text to its occurrences, to their winners, and to the changes. An article
-  // is never changed without its occurrence, even if some parts are left alone.
+  // These lead from the text to its occurrences, to their winners, and to the changes.
   claim @index.finds_words(found, source.layout)
     and overlaps.are_winners(chosen, found)
-    and @renames_exactly(chosen, in_every_part, source)
-    and @has_no_stray_change(chosen, result.changes, source)
+    and @changes_every_winner(chosen, in_every_part, source)
+    and @has_no_stray_change(chosen, in_every_part, source)
+
+  // Leaving a part alone never keeps an article's change without its occurrence's.
+  claim @has_no_stray_change(chosen, result.changes, source)
 
   // Leaving a part alone drops its changes, and does nothing to any other.
   claim result.changes == in_every_part.filter(change => not change.is_in(leave_alone))

@@ -12,7 +12,8 @@ fn Renamer.changes_to(self, document: Document, winners: [Occurrence]) -> List<C
       and document.layout.is_whole(winner.start, winner.end)
   }
 
-  claim @renames_exactly(winners, result, document)
+  claim @changes_every_winner(winners, result, document)
+  claim @has_no_stray_change(winners, result, document)
   claim are_in_order(result)
   claim every change in result {
     is_cut_from(change, original)
@@ -127,10 +128,9 @@ fn Change.is_in(self, parts: [Part]) -> Bool { @part is some(part) and parts.has
 
 // Definitions for the claims.
 
-// Each winner is changed, unless it's to stay as it's written, and nothing else is but the article
-// of one that's changed. `is_of` says that a winner was ranked by the number of words in its rule's
-// term.
-spec fn Renamer.renames_exactly(
+// No change is missing: each winner is changed, unless it's to stay as it's written. `is_of` says
+// that a winner was ranked by the number of words in its rule's term.
+spec fn Renamer.changes_every_winner(
   self,
   winners: [Occurrence],
   changes: [Change],
@@ -139,21 +139,13 @@ spec fn Renamer.renames_exactly(
   (every winner in winners {
     winner.is_in(document.layout.text) and winner.is_of(@index.phrases)
   })
-    and (every change in changes {
-      any winner in winners {
-        rule = @rules[winner.phrase]
-        rule.makes(change, winner, document)
-          or (rule.is_article_of(change, winner, document.layout)
-            and not rule.keeps(winner, document))
-      }
-    })
     and every winner in winners {
       @rules[winner.phrase].keeps(winner, document)
         or any change in changes { @rules[winner.phrase].makes(change, winner, document) }
     }
 }
 
-// Each change is a winner's, or is to the article of a winner that's changed too.
+// No change is extra: each is a winner's, or is to the article of a winner that's changed too.
 spec fn Renamer.has_no_stray_change(
   self,
   winners: [Occurrence],
@@ -206,7 +198,8 @@ proof fn articles_stay_with_occurrences(
   parts: [Part],
   document: Document,
 ) {
-  require renamer.renames_exactly(winners, changes, document)
+  require renamer.changes_every_winner(winners, changes, document)
+  require renamer.has_no_stray_change(winners, changes, document)
   require kept == changes.filter(change => not change.is_in(parts))
   claim renamer.has_no_stray_change(winners, kept, document)
 }
