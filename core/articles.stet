@@ -89,6 +89,7 @@ fn word_before(text: Str, at: Size, quoting: Quoting) -> Span? {
   claim if result is some(span) { has_no_word(text[span.end..at]) }
 
   end = unicode.split_suffix_where(text[..at], is_sign_or_space).0.size
+  prove has_no_word(text[end..at])
   start = end - quoting.last_piece(text[..end]).size
   is_word = start < end and quoting.is_edge(text, start) and quoting.is_edge(text, end)
   if is_word { Span { start, end } } else { none }

@@ -42,6 +42,8 @@ fn neighbor_after(text: Str, quoting: Quoting) -> Neighbor {
 
 // Goes on to the next word on the same side.
 fn Neighbor.move_outward(edit self) {
+  claim @word.size + @beyond.size <= (old @beyond).size
+
   self = match @side {
     :before => neighbor_before(@beyond, @quoting)
     :after => neighbor_after(@beyond, @quoting)

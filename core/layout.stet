@@ -95,13 +95,11 @@ pub fn Layout.quoting_at(self, at: Size) -> Quoting {
 // Whether a piece of the bare text begins or ends here.
 pub fn Layout.is_edge(self, at: Size) -> Bool {
   claim if result { words.is_edge(@bare, at) }
-  claim if wholeness.is_between_words(@bare, at) and not @is_at_escaped_apostrophe(at) { result }
+  claim if wholeness.is_between_words(@bare, at) {
+    result or @quoting_at(at).is_at_escaped_apostrophe(@bare, at)
+  }
 
   @quoting_at(at).is_edge(@bare, at)
-}
-
-spec fn Layout.is_at_escaped_apostrophe(self, at: Size) -> Bool {
-  @has_syntax() and at <= @bare.size and @bare.bytes[at..].starts_with(`\'`)
 }
 
 // Returns the first edge after `start`.
