@@ -120,7 +120,11 @@ pub fn Layout.piece_end(self, start: Size) -> Size {
 pub fn Layout.key_of(self, start: Size, end: Size) -> Text {
   proved require start <= end, @bare.is_boundary(start), @bare.is_boundary(end)
 
-  @quoting_at(start).unescape(words.key_of(@bare[start..end]))
+  piece = @bare[start..end]
+
+  // Hardly any piece has a backslash, and the search asks for every one.
+  if not piece.has('\\') { return words.key_of(piece) }
+  words.key_of(@quoting_at(start).unescape(piece))
 }
 
 // Returns these bytes of one occurrence, with a plain apostrophe for each \' of a string.
