@@ -2,9 +2,9 @@
 
 import random
 
-import rename { Convention, Renamed, Renamer, Syntax }
+import rename { Convention, Renamer, Syntax }
 
-import ./helpers { guesses, renamed, renaming }
+import ./helpers { draw_text, guesses, pick, renamed, renaming, rewrites }
 
 test "an escaped apostrophe doesn't split a word" {
   pairs = [("won|won", "yen|yen"), ("clock", "timer")]
@@ -51,18 +51,18 @@ test "in any string, an escaped apostrophe is read as a plain one is" (
   seed: u64,
 ) {
   var rng = random.new(seed)
-  to = ["old owl", "owl's nest", "MySQL", "O'Brien Inn", "buyer's_row"][rng.below(5)]
+  to = pick(edit rng, ["old owl", "owl's nest", "MySQL", "O'Brien Inn", "buyer's_row"])
   renamer = Renamer.new(terms.map(from => renaming("{from}|{from}", "{to}|{to}", :an)))
   for _ in 0..20 {
-    inside = List.filled_by(8, _ => pieces[rng.below(pieces.size)]).join("")
-    plain = renamer.apply("\"{inside}\"", convention, syntax).changes
+    inside = draw_text(edit rng, pieces, 8)
+    plain = renamer.apply("\"{inside}\"", convention, syntax)
     for quote in ["'", "\""] {
       text = quote + inside.replace("'", `\'`) + quote
       changes = renamer.apply(text, convention, syntax).changes
       expect (
         text,
         changes.map(each => (unescaped(each.before), unescaped(each.after), each.is_guess)),
-      ) == (text, plain.map(each => (each.before, each.after, each.is_guess)))
+      ) == (text, rewrites(plain))
       expect changes.all(each => each.before.count("'") == each.before.count(`\`))
     }
   }

@@ -4,7 +4,7 @@ import random
 
 import rename { Article, Change, Convention, Part, Renamer, Syntax }
 
-import ./helpers { renaming }
+import ./helpers { draw_text, renaming }
 
 // What comes before the article.
 table Lead | text: Str | allows_article: Bool | starts_sentence: Bool {
@@ -110,7 +110,7 @@ test "in any text, giving an article only adds changes to it, each right before 
   seed: u64,
 ) {
   var rng = random.new(seed)
-  text = List.filled_by(200, _ => pieces[rng.below(pieces.size)]).join("")
+  text = draw_text(edit rng, pieces, 200)
   leave_alone = Part.all.filter(part => some(part) == left)
   changes = renamer(given).apply(text, convention, syntax, leave_alone).changes
   expect changes.filter(change => not is_article(change))

@@ -4,7 +4,9 @@ import random
 
 import rename { Convention, Syntax }
 
-import ./helpers { draw_surroundings, guesses, parts, renamed, renaming }
+import ./helpers {
+  draw_surroundings, guesses, parts, pick, renamed, renamer_of, renaming, rewrites,
+}
 
 const message = ("message", "order note")
 
@@ -116,12 +118,6 @@ test "a change across a line break is a guess in a string, but not in a comment"
   expect guesses("/* a line\nitem */", pairs, convention, :slash) == [false]
 }
 
-fn written(text: Str, to: Str, convention: Convention, syntax: Syntax?) -> List<(Text, Bool)> {
-  renamings = ["cat", "URL", "GitHub", "T-shirt", "line item"].map(from => renaming(from, to))
-  changes = rename.all(text, renamings, convention, syntax).changes
-  changes.map(change => (change.after, change.is_guess))
-}
-
 const containers: List<(Text, Syntax)> = [
   ("X.y#%", :hash),
   ("a = \"\"\"% \"\"\".B", :hash),
@@ -137,11 +133,12 @@ test "between spaces, an occurrence is written as it would be in the inside alon
   for occurrence in ["cat", "Cats", "URL", "GitHub", "T-shirt", "Line Item", "line_item"] {
     drawn = "{draw_surroundings(edit rng)} {occurrence} {draw_surroundings(edit rng)}"
     inside = drawn.replace("\n", "").replace("\"", "")
-    to = ["order note", "MySQL", "Node.js", "New York", "e-mail"][rng.below(5)]
+    to = pick(edit rng, ["order note", "MySQL", "Node.js", "New York", "e-mail"])
+    renamer = renamer_of(["cat", "URL", "GitHub", "T-shirt", "line item"], to)
     for (container, syntax) in containers {
       text = container.replace("%", inside)
-      expect (text, written(text, to, convention, syntax))
-        == (text, written(inside, to, :prose, none))
+      expect (text, rewrites(renamer.apply(text, convention, syntax)))
+        == (text, rewrites(renamer.apply(inside, :prose)))
     }
   }
 }

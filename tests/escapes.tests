@@ -2,9 +2,9 @@
 
 import random
 
-import rename { Change, Convention, Renamer, Syntax }
+import rename { Convention, Renamer, Syntax }
 
-import ./helpers { renamed, renaming }
+import ./helpers { pick, renamed, renamer_of, renaming, rewrites }
 
 const letters: List<(Str, Str)> = [("n", "count"), ("x", "left"), ("d", "day")]
 const message = ("message", "order note")
@@ -83,26 +83,24 @@ const pieces: List<Text> = [
   "\u{ad}",
 ]
 
-fn outcome(changes: [Change]) -> List<(Size, Text, Text, Bool)> {
-  changes.map(change => (change.start, change.before, change.after, change.is_guess))
-}
-
 test "in any string, an escape is never changed, and what's around it is read as beside a sign" (
   syntax: Syntax,
   convention: Convention,
   seed: u64,
 ) {
-  terms = ["n", "r", "t", "x", "d", "é", "x41", "name", "cat", "n cat", "d cat", "URL"]
-  renamer = Renamer.new(terms.map(from => renaming(from, "old owl", :an)))
+  terms: List<Text> = ["n", "r", "t", "x", "d", "é", "x41", "name", "cat", "n cat", "d cat", "URL"]
+  renamer = renamer_of(terms, "old owl", :an)
   choices = escapes + pieces.map(piece => (piece, piece))
   var rng = random.new(seed)
   for _ in 0..10 {
-    drawn = List.filled_by(8, _ => choices[rng.below(choices.size)])
-    opening = ["\"", "r\"", "f\"\{n}"][rng.below(3)]
+    drawn = List.filled_by(8, _ => pick(edit rng, choices))
+    opening = pick(edit rng, ["\"", "r\"", "f\"\{n}"])
     text = opening + drawn.map(each => each.0).join("") + "\" + cat"
     with_signs = opening + drawn.map(each => each.1).join("") + "\" + cat"
-    expect (text, outcome(renamer.apply(text, convention, syntax).changes))
-      == (text, outcome(renamer.apply(with_signs, convention, syntax).changes))
+    result = renamer.apply(text, convention, syntax)
+    expected = renamer.apply(with_signs, convention, syntax)
+    expect (text, rewrites(result), result.changes.map(change => change.start))
+      == (text, rewrites(expected), expected.changes.map(change => change.start))
   }
 }
 

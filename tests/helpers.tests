@@ -1,6 +1,9 @@
-import random
+// What the tests share.
 
-import rename { Article, Convention, Part, Renaming, Syntax, Term }
+import random
+import unicode
+
+import rename { Article, Change, Convention, Part, Renamed, Renamer, Renaming, Syntax, Term }
 
 // A term is "singular|plural", or just a singular whose plural adds an s.
 pub fn term(forms: Str) -> Term {
@@ -39,6 +42,31 @@ pub fn parts(text: Str, pairs: [(Str, Str)], syntax: Syntax) -> List<Part> {
   changes.map(change => change.part else panic("with a syntax, each change has a part"))
 }
 
+// Renames each of the old terms to the same new one.
+pub fn renamer_of(old_terms: [Text], to: Str, article: Article? = none) -> Renamer {
+  Renamer.new(old_terms.map(from => renaming(from, to, article)))
+}
+
+// Returns each change's text before and after, and whether it's a guess.
+pub fn rewrites(result: Renamed) -> List<(Text, Text, Bool)> {
+  result.changes.map(change => (change.before, change.after, change.is_guess))
+}
+
+pub fn only_change(result: Renamed) -> Change {
+  [change] = result.changes else panic("there's exactly one change")
+  change
+}
+
+pub fn begins_with_capital(text: Str) -> Bool {
+  unicode.category(text.char_list()[0]) is :uppercase_letter
+}
+
+pub fn pick<T: Copy>(edit rng: random.Rng, choices: [T]) -> T { choices[rng.below(choices.size)] }
+
+pub fn draw_text(edit rng: random.Rng, pieces: [Text], count: Size) -> Text {
+  List.filled_by(count, _ => pick(edit rng, pieces)).join("")
+}
+
 const surroundings: List<Text> = [
   "the",
   "The",
@@ -72,5 +100,6 @@ const surroundings: List<Text> = [
 
 // Returns up to three words, signs or spaces, to put beside an occurrence.
 pub fn draw_surroundings(edit rng: random.Rng) -> Text {
-  List.filled_by(rng.below(4), _ => surroundings[rng.below(surroundings.size)]).join("")
+  count = rng.below(4)
+  draw_text(edit rng, surroundings, count)
 }

@@ -5,7 +5,9 @@ import unicode
 
 import rename { Convention }
 
-import ./helpers { draw_surroundings, renamed, renaming }
+import ./helpers {
+  begins_with_capital, draw_surroundings, only_change, renamed, renamer_of, renaming,
+}
 
 test "a new term keeps its own capitals if it begins as the lone word does" {
   expect renamed("We run on Postgres today, through PostgresClient.", [
@@ -52,13 +54,7 @@ const new_terms: List<Text> = [
 ]
 
 fn change_to(text: Str, to: Str, convention: Convention) -> rename.Change {
-  [change] = rename.all(text, old_terms.map(from => renaming(from, to)), convention).changes
-    else panic("the lone word is changed")
-  change
-}
-
-fn begins_with_capital(text: Str) -> Bool {
-  unicode.category(text.char_list()[0]) is :uppercase_letter
+  only_change(renamer_of(old_terms, to).apply(text, convention))
 }
 
 test "with the prose convention, no lone word costs a new term a capital or adds a separator" {

@@ -4,7 +4,7 @@ import random
 
 import rename { Convention }
 
-import ./helpers { draw_surroundings, guesses, renamed, renaming }
+import ./helpers { draw_surroundings, guesses, only_change, renamed, renaming }
 
 test "a new term keeps its hyphen where the occurrence has spaces" {
   expect renamed("Electronic mail is slow. Use electronic\nmail, or electronic_mail_id.", [
@@ -36,8 +36,7 @@ test "any new term of signs and spaces is spelled as given, whatever its case an
   var rng = random.new(seed)
   for occurrence in ["line item", "Line item", "Line Item", "LINE ITEM", "line\nitem"] {
     text = "{draw_surroundings(edit rng)} {occurrence} {draw_surroundings(edit rng)}"
-    [change] = rename.all(text, [renaming("line item", to)], convention).changes
-      else panic("the occurrence is changed")
+    change = only_change(rename.all(text, [renaming("line item", to)], convention))
     expect change.after.lower_ascii().replace("\n", " ") == to
   }
 }

@@ -4,7 +4,7 @@ import random
 
 import rename { Convention }
 
-import ./helpers { renamed, renaming }
+import ./helpers { draw_text, renamed, renaming }
 
 test "a byte order mark doesn't hide the start of a sentence" {
   expect renamed("\u{feff}Cats eat.", [("cat", "guinea pig")]) == "\u{feff}Guinea pigs eat."
@@ -33,7 +33,7 @@ test "an invisible character changes nothing, wherever it stands" (
   convention: Convention,
 ) {
   var rng = random.new(seed)
-  text = List.filled_by(6, _ => fragments[rng.below(fragments.size)]).join("")
+  text = draw_text(edit rng, fragments, 6)
   expected = seen(text, convention)
   for at in 0..=text.size {
     hidden = "{text[..at]}\u{ad}{text[at..]}"
@@ -43,7 +43,7 @@ test "an invisible character changes nothing, wherever it stands" (
 
 test "the encoding of an emoji or an accent changes nothing" (seed: u64, convention: Convention) {
   var rng = random.new(seed)
-  text = List.filled_by(6, _ => fragments[rng.below(fragments.size)]).join("")
+  text = draw_text(edit rng, fragments, 6)
   for (whole, marked) in [("⚠", "⚠\u{fe0f}"), ("é", "e\u{301}")] {
     for at in 0..=text.size {
       with_mark = "{text[..at]}{marked}{text[at..]}"

@@ -4,7 +4,7 @@ import random
 
 import rename { Convention }
 
-import ./helpers { draw_surroundings, guesses, renamed, renaming }
+import ./helpers { draw_surroundings, guesses, pick, renamed, renamer_of, rewrites }
 
 const count = ("count", "item total")
 
@@ -24,13 +24,8 @@ test "in code, any other hyphen joins the new words, as a guess" {
   expect guesses(text, [("count", "total")], :snake_case) == [false, false]
 }
 
+const old_terms: List<Text> = ["count", "URL", "e-mail", "line item"]
 const new_terms: List<Text> = ["total", "item total", "itemTotal", "item-total", "API key"]
-
-// Returns what's written for each occurrence, and whether it's a guess.
-fn written(text: Str, to: Str, convention: Convention) -> List<(Text, Bool)> {
-  renamings = ["count", "URL", "e-mail", "line item"].map(from => renaming(from, to))
-  rename.all(text, renamings, convention).changes.map(change => (change.after, change.is_guess))
-}
 
 test "in code, subtracting a number from a word is renamed just as adding one is" (seed: u64) {
   var rng = random.new(seed)
@@ -38,10 +33,10 @@ test "in code, subtracting a number from a word is renamed just as adding one is
     (before, after) = (draw_surroundings(edit rng), draw_surroundings(edit rng))
     for number in ["1", "0x1f", "٣"] {
       for convention in [Convention.snake_case, :camel_case] {
-        to = new_terms[rng.below(new_terms.size)]
+        renamer = renamer_of(old_terms, pick(edit rng, new_terms))
         text = "{before}{word}-{number}{after}"
-        expect (text, written(text, to, convention))
-          == (text, written("{before}{word}+{number}{after}", to, convention))
+        expect (text, rewrites(renamer.apply(text, convention)))
+          == (text, rewrites(renamer.apply("{before}{word}+{number}{after}", convention)))
       }
     }
   }
@@ -55,7 +50,8 @@ test "in code, hyphens that an occurrence didn't have are never written without 
     for (left, right) in [("", ""), ("-", ""), ("--", ""), ("", "-"), ("-", "-")] {
       text = "{draw_surroundings(edit rng)}{left}{word}{right}{draw_surroundings(edit rng)}"
       for convention in [Convention.snake_case, :camel_case] {
-        for (after, is_guess) in written(text, new_terms[rng.below(new_terms.size)], convention) {
+        renamer = renamer_of(old_terms, pick(edit rng, new_terms))
+        for (_, after, is_guess) in rewrites(renamer.apply(text, convention)) {
           expect (text, after.has('-') and not is_guess) == (text, false)
         }
       }

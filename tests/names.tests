@@ -4,7 +4,7 @@ import random
 
 import rename { Convention }
 
-import ./helpers { draw_surroundings, guesses, renamed }
+import ./helpers { draw_surroundings, guesses, pick, renamed }
 
 test "a new term with humps doesn't take the spaces of an old one" {
   text = "We use SQL Server, through SqlServerClient."
@@ -73,7 +73,7 @@ test "in any surroundings, a name that stands alone is renamed just as a single 
 ) {
   var rng = random.new(seed)
   for (name, word) in names {
-    before = "{draw_surroundings(edit rng)}{["", "a ", "A ", "("][rng.below(4)]} "
+    before = "{draw_surroundings(edit rng)}{pick(edit rng, ["", "a ", "A ", "("])} "
     after = " {draw_surroundings(edit rng)}"
     for to in ["forge", "code host", "New York", "GraalVM", "iPad", "e-book", "Vue.js"] {
       expect renamed("{before}{name}{after}", [(name, to)], :prose)

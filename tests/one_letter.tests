@@ -5,7 +5,7 @@ import unicode
 
 import rename { Convention }
 
-import ./helpers { draw_surroundings, renamed, renaming }
+import ./helpers { begins_with_capital, draw_surroundings, only_change, renamed, renaming }
 
 test "a first letter that was given small keeps the capital that the text gives it" {
   email = ("e-mail", "email")
@@ -55,13 +55,9 @@ const places: List<Text> = [
 const new_terms: List<Text> = ["note", "text message", "chat-line", "chatLine", "chat_line"]
 
 // Returns what's written for one occurrence.
-fn written(place: Str, occurrence: Str, from: Str, to: Str, convention: Convention) -> Text {
-  result = rename.all(place.replace("%", occurrence), [renaming(from, to)], convention)
-  [change] = result.changes else panic("the occurrence is changed")
-  change.after
+fn written_in(place: Str, occurrence: Str, from: Str, to: Str, convention: Convention) -> Text {
+  only_change(rename.all(place.replace("%", occurrence), [renaming(from, to)], convention)).after
 }
-
-fn begins_with_capital(text: Str) -> Bool { text[0] is 'A'..='Z' }
 
 test "a small first letter's case is kept in every place, whatever follows it" {
   letter = each("x", "é", "e\u{301}")
@@ -79,7 +75,7 @@ test "a small first letter's case is kept in every place, whatever follows it" {
   occurrence = "{unicode.upper(letter)} {rest_in_text}".replace(" ", each("-", "_"))
   for place in places {
     for to in new_terms {
-      expect begins_with_capital(written(place, occurrence, from, to, :inferred))
+      expect begins_with_capital(written_in(place, occurrence, from, to, :inferred))
     }
   }
 }
@@ -93,8 +89,8 @@ test "a small first letter is treated as a longer first word is" {
     // A term that's joined loosely isn't found at the end of a longer name.
     if gap is not "-" | "_" and place is "get_%_id" | "send%Now" { continue }
     for to in new_terms {
-      expect written(place, "E{rest}", "e{given}", to, convention)
-        == written(place, "Air{rest}", "air{given}", to, convention)
+      expect written_in(place, "E{rest}", "e{given}", to, convention)
+        == written_in(place, "Air{rest}", "air{given}", to, convention)
     }
   }
 }
@@ -116,7 +112,7 @@ test "a capital first letter gives a capital only at the start of a sentence" {
   occurrence = "T{each(" ", "-", "\u{2011}")}shirt"
   for convention in [Convention.inferred, :prose] {
     for to in new_terms {
-      after = written(place, occurrence, from, to, convention)
+      after = written_in(place, occurrence, from, to, convention)
       if convention is :prose and to == "chatLine" and occurrence == from {
         expect after == to
       } else {

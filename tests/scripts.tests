@@ -2,9 +2,9 @@
 
 import random
 
-import rename { Convention, Renamer, Syntax }
+import rename { Convention, Syntax }
 
-import ./helpers { draw_surroundings, renamed, renaming }
+import ./helpers { draw_surroundings, pick, renamed, renamer_of, rewrites }
 
 const sql_server = ("SQL Server|SQL Server", "MySQL|MySQL")
 
@@ -45,18 +45,17 @@ test "outside code, an occurrence beside a letter without case is read as if com
   seed: u64,
 ) {
   var rng = random.new(seed)
-  to = ["order note", "MySQL", "New York", "e-mail"][rng.below(4)]
-  terms = ["cat", "URL", "GitHub", "SQL Server", "server", "line item", "404 page"]
-  renamer = Renamer.new(terms.map(from => renaming(from, to)))
+  to = pick(edit rng, ["order note", "MySQL", "New York", "e-mail"])
+  terms: List<Text> = ["cat", "URL", "GitHub", "SQL Server", "server", "line item", "404 page"]
+  renamer = renamer_of(terms, to)
   for occurrence in occurrences {
-    letter = ["在", "は", "ー", "ที่", "א", "在\u{ad}"][rng.below(6)]
+    letter = pick(edit rng, ["在", "は", "ー", "ที่", "א", "在\u{ad}"])
     start = draw_surroundings(edit rng).replace("\n", "").replace("'", "")
-    (place, syntax) = places[rng.below(places.size)]
+    (place, syntax) = pick(edit rng, places)
     text = place.replace("%", "{start}{letter}{occurrence}{letter}")
     parted = place.replace("%", "{start}{letter},{occurrence},{letter}")
     result = renamer.apply(text, convention, syntax)
     expected = renamer.apply(parted, convention, syntax)
-    expect (text, result.changes.map(change => (change.before, change.after, change.is_guess)))
-      == (text, expected.changes.map(change => (change.before, change.after, change.is_guess)))
+    expect (text, rewrites(result)) == (text, rewrites(expected))
   }
 }

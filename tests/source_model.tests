@@ -2,16 +2,14 @@
 
 import random
 
-import rename { Convention, Part, Renamer, Syntax }
+import rename { Convention, Part, Syntax }
 
-import ./helpers { renaming }
+import ./helpers { draw_text, pick, renamer_of, renaming }
 
 // Some source code, what it's to become, and the part that each change is in.
 data Source { before: Text = "", after: Text = "", parts: List<Part> = [] }
 
 type Writer { syntax: Syntax, leave_alone: List<Part>, rng: random.Rng, source: Source = Source {} }
-
-fn pick(edit rng: random.Rng, choices: [Str]) -> Text { choices[rng.below(choices.size)] }
 
 fn Writer.add(edit self, text: Str) {
   @source.before.add(text)
@@ -123,9 +121,9 @@ test "in any text, code keeps its white space, and leaving a part alone only dro
 ) {
   var rng = random.new(seed)
   pieces = old_terms + letters + spaces + signs
-  text = List.filled_by(60, _ => pieces[rng.below(pieces.size)]).join("")
+  text = draw_text(edit rng, pieces, 60)
   for to in ["row", "cart row", "cartRow", "e-mail", "St. Paul", "a.\nb"] {
-    renamer = Renamer.new(old_terms.map(from => renaming(from, to)))
+    renamer = renamer_of(old_terms, to)
     changes = renamer.apply(text, convention, syntax).changes
     expect changes.all(change => change.part is not none)
     for change in changes.filter(each => each.part is some(:code)) {
