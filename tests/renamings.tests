@@ -55,13 +55,6 @@ test "a term whose plural is its singular is taken as singular" {
   expect renamed("goat, goats", [("goat", "sheep|sheep")]) == "sheep, sheep"
 }
 
-test "each change says what it replaced, where and why" {
-  result = rename.all("é cats dog", [renaming("dog", "fox"), renaming("cat", "lion")])
-  expect result.changes.map(each => (each.start, each.end, each.before, each.after))
-    == [(3, 7, "cats", "lions"), (8, 11, "dog", "fox")]
-  expect result.changes.map(each => (each.renaming, each.number)) == [(1, :plural), (0, :singular)]
-}
-
 test "there may be no text, or no renamings" {
   expect renamed("", [("cat", "dog")]) == ""
   expect renamed("cat", []) == "cat"

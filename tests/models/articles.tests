@@ -4,7 +4,7 @@ import random
 
 import rename { Article, Change, Convention, Part, Renamer, Syntax }
 
-import ./helpers { draw_text, renaming }
+import ../helpers { draw_text, renaming }
 
 // What comes before the article.
 table Lead | text: Str | allows_article: Bool | starts_sentence: Bool {

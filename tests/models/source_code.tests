@@ -4,7 +4,7 @@ import random
 
 import rename { Convention, Part, Syntax }
 
-import ./helpers { draw_text, pick, renamer_of, renaming }
+import ../helpers { draw_text, pick, renamer_of, renaming }
 
 // Some source code, what it's to become, and the part that each change is in.
 data Source { before: Text = "", after: Text = "", parts: List<Part> = [] }

@@ -3,7 +3,7 @@
 
 import rename
 
-import ./helpers { renaming }
+import ../helpers { renaming }
 
 type Class = small | capital | caseless | digit | mark | invisible | sign
 
