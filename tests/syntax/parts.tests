@@ -1,8 +1,9 @@
-// With a syntax, each occurrence is in code, one comment or one string.
+// With a syntax, each occurrence is in code, one comment or one string, and any of those may be
+// left alone.
 
-import rename { Convention, Syntax }
+import rename { Convention, Part, Renamer, Syntax }
 
-import ./helpers { parts, renamed, renaming }
+import ../helpers { parts, renamed, renaming }
 
 const line_item = ("line item", "cart row")
 
@@ -67,4 +68,31 @@ test "a term is found across the lines of one comment, and keeps their signs" {
 test "an empty line or a bullet in a comment still parts two words" {
   text = each("# line\n#\n# item", "# * line\n# * item", "# - line\n# - item")
   expect renamed(text, [line_item], syntax: :hash) == text
+}
+
+const source = `d["message"] = f"Bad message #{message}" + "No %(message)s here"`
+
+test "code inside a string is still renamed when strings are left alone" {
+  result = rename.all(source, [renaming("message", "order note")], :snake_case, :hash, [:string])
+  expect result.text == `d["message"] = f"Bad message #{order_note}" + "No %(message)s here"`
+  expect result.changes.map(change => change.column) == [32]
+}
+
+test "a stored key can be left alone, as README.md shows" {
+  renamer = Renamer.new([renaming("message", "order note")])
+  text = `d["message"] = message  # The message`
+  expect renamer.apply(text, :snake_case, :hash, leave_alone: [:string]).text
+    == `d["message"] = order_note  # The order note`
+}
+
+test "nothing changes if all three parts are left alone" {
+  renamer = Renamer.new([renaming("message", "order note")])
+  result = renamer.apply("{source} # message", :snake_case, :hash, leave_alone: Part.all)
+  expect result.text == "{source} # message"
+  expect result.changes.is_empty()
+}
+
+test "without a syntax, a text has no parts to leave alone" {
+  renamer = Renamer.new([renaming("message", "order note")])
+  expect renamer.apply(source, leave_alone: Part.all) == renamer.apply(source)
 }

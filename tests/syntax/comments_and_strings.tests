@@ -4,7 +4,7 @@ import random
 
 import rename { Convention, Syntax }
 
-import ./helpers {
+import ../helpers {
   draw_surroundings, guesses, parts, pick, renamed, renamer_of, renaming, rewrites,
 }
 

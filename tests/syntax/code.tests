@@ -2,7 +2,7 @@
 
 import rename { Convention, Syntax }
 
-import ./helpers { guesses, renamed, renaming }
+import ../helpers { guesses, renamed, renaming }
 
 const message = ("message", "order note")
 
