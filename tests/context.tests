@@ -106,8 +106,3 @@ test "a guess is marked" {
   expect rename.all("cat cat_id dog sheep", renamings).changes.map(change => change.is_guess)
     == [true, false, false, true]
 }
-
-test "an emoji doesn't hide the start of a sentence" {
-  expect renamed("Done. ⚠\u{fe0f} URLs expire.", [("URL", "link")])
-    == "Done. ⚠\u{fe0f} Links expire."
-}

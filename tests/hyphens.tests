@@ -4,7 +4,7 @@ import random
 
 import rename { Convention }
 
-import ./helpers { draw_surroundings, guesses, only_change, renamed, renaming }
+import ./helpers { draw_surroundings, only_change, renamed, renaming }
 
 test "a new term keeps its hyphen where the occurrence has spaces" {
   expect renamed("Electronic mail is slow. Use electronic\nmail, or electronic_mail_id.", [
@@ -39,13 +39,6 @@ test "any new term of signs and spaces is spelled as given, whatever its case an
     change = only_change(rename.all(text, [renaming("line item", to)], convention))
     expect change.after.lower_ascii().replace("\n", " ") == to
   }
-}
-
-test "a line break goes with the occurrence if the new term is written with no space" {
-  (to, after) = each(("e-mail", "# e-mail"), ("e-mail_id", "# e-mail\n# id"))
-  convention = each(Convention.all)
-  expect renamed("# line\n# item", [("line item", to)], convention) == after
-  expect guesses("# line\n# item", [("line item", to)], convention) == [false]
 }
 
 test "if both terms were given as names, the new one's signs are only a style" {

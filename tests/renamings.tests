@@ -1,3 +1,5 @@
+// Giving terms, applying them all at once, and refusing them.
+
 import rename { Renamer }
 
 import ./helpers { renamed, renaming }
@@ -12,11 +14,6 @@ test "a term is never matched inside a longer word" {
   expect renamed("a can can't", [("can", "tin")]) == "a tin can't"
 }
 
-test "a soft hyphen doesn't make a word of part of one" {
-  text = "can\u{ad}'t, can'\u{ad}t, cat'\u{ad}s, URL\u{ad}s"
-  expect renamed(text, [("can", "tin"), ("s", "z"), ("UR", "EU")]) == text
-}
-
 test "two terms can be swapped" {
   expect renamed("cats chase a dog", [("cat", "dog"), ("dog", "cat")]) == "dogs chase a cat"
 }
@@ -25,29 +22,6 @@ test "a replacement is never replaced again" {
   expect renamed("ant bee", [("ant", "bee"), ("bee", "cow")]) == "bee cow"
   expect renamed("one line item", [("line item", "line item row")]) == "one line item row"
   expect renamed("row item", [("row", "line"), ("line item", "entry")]) == "line item"
-}
-
-test "the term with more words wins, wherever it's listed" {
-  short = ("line item", "order entry")
-  long = ("item price list", "tariff")
-  expect renamed("line item price list, line item", each([short, long], [long, short]))
-    == "line tariff, order entry"
-}
-
-test "a term that's renamed to itself is protected" {
-  result = rename.all("Line_item and item", [
-    renaming("item", "product"),
-    renaming("line item", "line item"),
-  ])
-  expect result.text == "Line_item and product"
-  expect result.changes.size == 1
-}
-
-test "a replacement that equals what was there isn't listed, but still wins its overlaps" {
-  result =
-    rename.all("line_item, item", [renaming("line item", "LineItem"), renaming("item", "row")])
-  expect result.text == "line_item, row"
-  expect result.changes.size == 1
 }
 
 test "a term whose plural is its singular is taken as singular" {

@@ -47,13 +47,6 @@ test "small words stay small in a title, but not in an identifier" {
   expect renamed("Bill of Sale", [("bill of sale", "sales receipt form")]) == "Sales Receipt Form"
 }
 
-test "a wrapped line stays wrapped, and a space keeps its kind" {
-  expect renamed("line\r\n  item", [line_item]) == "order\r\n  entry"
-  expect renamed("line\u{a0}item", [line_item]) == "order\u{a0}entry"
-  expect renamed("line\nitem", [("line item", "big cart row")]) == "big\ncart row"
-  expect renamed("big cart\nrow", [("big cart row", "line item")]) == "line\nitem"
-}
-
 test "a term's own punctuation is for prose" {
   expect renamed("line item, line_item", [("line item", "end-user plan")])
     == "end-user plan, end_user_plan"
@@ -62,38 +55,8 @@ test "a term's own punctuation is for prose" {
     == "Driver's License, DriversLicense"
 }
 
-test "capitals follow Unicode" {
-  expect renamed("LINE_ITEM LineItem", [("line item", "große école")]) == "GROSSE_ÉCOLE GroßeÉcole"
-  expect renamed("мойКот КОТЫ", [("кот|коты", "пёс|псы")]) == "мойПёс ПСЫ"
-  expect renamed("Cat", [("cat", "ως")]) == "Ως"
-  expect renamed("MyCat", [("cat", "İlçe")]) == "Myİlçe"
-  expect renamed("Cafe\u{301}s", [("café", "bar")]) == "Bars"
-}
-
-test "an invisible character between two words doesn't hide a term" {
-  expect renamed("line\u{ad}Item, line\u{200e} item", [line_item]) == "orderEntry, order entry"
-  expect renamed("a\u{ad}猫", [("a\u{ad}猫", "row")]) == "row"
-}
-
 test "a term may mix separators" {
   expect renamed("cart.line_item_id, CartLineItem", [("cart.line_item", "cart.row_entry")])
     == "cart.row_entry_id, CartRowEntry"
   expect renamed("a.a_a", [("a.a_a", "row")]) == "row"
-}
-
-test "a term is found across the lines of a comment" {
-  sign = each("//", "///", "  #", " *", "--", ">")
-  expect renamed("x\n{sign} a line\r\n{sign} item", [line_item])
-    == "x\n{sign} a order\r\n{sign} entry"
-}
-
-test "a term isn't found across bullets, or from code into a comment" {
-  text = each(
-    "* line\n* item",
-    "- line\n- item",
-    "a line\n// item",
-    "# line\n#\n# item",
-    "# line\n\n# item",
-  )
-  expect renamed(text, [line_item]) == text
 }

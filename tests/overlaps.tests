@@ -1,8 +1,31 @@
-// One occurrence that holds all of another, and more.
+// Which term wins where two overlap.
 
 import rename
 
 import ./helpers { renamed, renaming }
+
+test "the term with more words wins, wherever it's listed" {
+  short = ("line item", "order entry")
+  long = ("item price list", "tariff")
+  expect renamed("line item price list, line item", each([short, long], [long, short]))
+    == "line tariff, order entry"
+}
+
+test "a term that's renamed to itself is protected" {
+  result = rename.all("Line_item and item", [
+    renaming("item", "product"),
+    renaming("line item", "line item"),
+  ])
+  expect result.text == "Line_item and product"
+  expect result.changes.size == 1
+}
+
+test "a replacement that equals what was there isn't listed, but still wins its overlaps" {
+  result =
+    rename.all("line_item, item", [renaming("line item", "LineItem"), renaming("item", "row")])
+  expect result.text == "line_item, row"
+  expect result.changes.size == 1
+}
 
 test "a longer term protects a name with humps, however it's spelled" {
   spelling = each("iPadOS app", "ipados app")
