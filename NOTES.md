@@ -24,7 +24,7 @@ Terms
 - If an old term is given in several spellings, any of them is enough for the rules that keep a new term's hyphens, dots, slashes, humps and capitals as given.
 
 Finding
-- A word ends at a character that's no letter or digit, at a hump, between a letter and a digit, and between scripts with and without case. Chinese or Thai isn't split further.
+- A word also ends between scripts with and without case.
 - "o'clock" is one word, as "can't" is. "cat's" holds the word "cat", but not the word "s". Any other apostrophe parts words, even that of "ma'am".
 - Case and the encoding of accents are ignored, but accents aren't.
 - Invisible characters, such as a byte order mark or an emoji's variation selector, have no part in finding an occurrence or an article, or in its style. Those inside one go with it.

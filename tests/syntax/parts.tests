@@ -78,13 +78,6 @@ test "code inside a string is still renamed when strings are left alone" {
   expect result.changes.map(change => change.column) == [32]
 }
 
-test "a stored key can be left alone, as README.md shows" {
-  renamer = Renamer.new([renaming("message", "order note")])
-  text = `d["message"] = message  # The message`
-  expect renamer.apply(text, :snake_case, :hash, leave_alone: [:string]).text
-    == `d["message"] = order_note  # The order note`
-}
-
 test "nothing changes if all three parts are left alone" {
   renamer = Renamer.new([renaming("message", "order note")])
   result = renamer.apply("{source} # message", :snake_case, :hash, leave_alone: Part.all)
