@@ -103,6 +103,7 @@ pub fn Index.find_all(self, layout: Layout) -> List<Occurrence> {
   text = layout.bare[..]
   var found = List<Occurrence>(), start: Size = 0
   while start < text.size {
+    // No edge has been passed over.
     invariant every at in 0..start {
       if layout.is_edge(at) { @finds_word(found, layout, at) }
     }
@@ -114,6 +115,8 @@ pub fn Index.find_all(self, layout: Layout) -> List<Occurrence> {
   // Both ends are whole in the bare text, so they are in the original.
   prove every each in found { layout.is_whole(each.start, each.end) } by {
     blanking.keeps_insides(text, layout.masked(), each.start)
+
+    // The same lemma serves for the end.
     blanking.keeps_insides(text, layout.masked(), each.end)
   }
 
