@@ -8,7 +8,7 @@ import ./words
 
 // Whether a term is found across this gap, because it's only a line break and a margin that's still
 // there in the bare text.
-pub fn can_join(layout: Layout, passage: Passage?, span: Span) -> Bool {
+pub fn can_join_lines(layout: Layout, passage: Passage?, span: Span) -> Bool {
   proved require span.is_in(layout.bare)
   proved require if passage is some(around) {
     around.start <= span.start and around.is_in(layout.text) and around.is_in(layout.bare)

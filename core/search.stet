@@ -240,8 +240,9 @@ fn Entry.fit(self, layout: Layout, span: Span, joints: [Joint]) -> Occurrence? {
     gap = words.visible(text[joint.gap.start..joint.gap.end])
     at = @breaks.partition_point(each => each.offset < joint.offset)
     if @breaks.get(at) is some(own) and own.offset == joint.offset {
-      is_allowed =
-        gap == own.gap or separators.can_join(gap) or margins.can_join(layout, passage, joint.gap)
+      is_allowed = gap == own.gap
+        or separators.can_join(gap)
+        or margins.can_join_lines(layout, passage, joint.gap)
       if not is_allowed or (passage?.part is some(:code) and own.parts_names(gap)) { return none }
       if gap != own.gap { is_as_given = false }
       gaps.push(joint.gap)

@@ -43,5 +43,6 @@ pub fn is_spacing(layout: Layout, passage: Passage?, span: Span) -> Bool {
   }
 
   gap = words.visible(layout.bare[span.start..span.end])
-  (can_join(gap) and gap.chars.any(c => c.is_space())) or margins.can_join(layout, passage, span)
+  (can_join(gap) and gap.chars.any(c => c.is_space()))
+    or margins.can_join_lines(layout, passage, span)
 }
