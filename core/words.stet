@@ -108,8 +108,11 @@ pub fn is_edge(text: Str, at: Size) -> Bool {
   last = last_char(before) else return true
   first = first_char(after) else return true
 
-  // These come first, so that a long run of marks and invisible characters is only read at its
-  // ends.
+  // Most positions are between two small letters.
+  if last is 'a'..='z' and first is 'a'..='z' { return false }
+
+  // These come before the rest, so that a long run of marks and invisible characters is only read
+  // at its ends.
   if is_invisible(last) and is_invisible(first) { return false }
   var stem = before, ending = after
   next = next_visible(edit ending) else return true
